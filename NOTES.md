@@ -1,0 +1,15 @@
+# Notes
+
+## Open questions about the spec
+- **When is a line reset?** The spec counts "from that line's last reset" and doesn't say when one happens. Here a line is reset when the run starts, and at a block boundary where its own prescale changes. Otherwise its counter carries over, since a reset at every boundary would make a rare line with a high prescale accept nothing at all.
+- **Which events on a bypassed line are flagged?** Here, those that the prescale would have vetoed. The counter keeps running, and every Nth candidate is an ordinary accept, so dropping the flagged events leaves exactly what a production run keeps. The other reading would flag every event on the line.
+- **Is there a prescale of 0?** Some experiments use it to switch a line off, but the spec divides by N. Here a prescale is at least 1.
+- **What does a replay start from?** Here, the accept record alone. It holds the kept events and the number of candidates, and not the vetoed events, so it grows only with what's kept.
+
+## Rules that must always hold
+1. After k candidates on a line with prescale N, counted from its last reset, exactly k / N (rounded down) have been accepted: the Nth, the 2Nth, and so on.
+2. A line's counter always stays between zero and N.
+3. A batch gives the same counters and accepts as its candidates would one by one.
+4. A change of prescale never takes effect in the middle of a block.
+5. An event that the prescale vetoes is kept only on a bypassed line, and then it's flagged. A production menu that bans bypass never gets such an event.
+6. A rerun of the same run, or a replay of its record, keeps exactly the same events.

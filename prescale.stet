@@ -1,0 +1,3 @@
+// Deterministic prescale counters for simulated trigger streams.
+
+pub module
