@@ -14,16 +14,31 @@ pub data Tally { prescale: Prescale, candidates: Count = 0, kept: List<Kept> = [
 pub type Line {
   pub readonly name: Text,
   pub readonly counter: Counter,
+  pub readonly finished: List<Tally>,  // The blocks that have ended, from block 0 on.
   pub readonly current: Tally,
+  pub readonly next_prescale: Prescale,  // What the next block will use.
 }
   claim @counter.prescale == @current.prescale
-  claim @counter.value == @current.candidates % @current.prescale
-  claim @current.kept.size == @current.candidates / @current.prescale
+  claim @counter.value == @candidates_since_reset() % @current.prescale
+
+  // After k candidates with prescale N, k / N have been accepted, however many blocks they span.
+  claim @accepted_since_reset() == @candidates_since_reset() / @current.prescale
 
 pub Line is Equal
 
 internal fn Line.new(name: Str, prescale: Prescale) -> Line {
-  Line { name, counter: Counter.new(prescale), current: Tally { prescale } }
+  Line {
+    name,
+    counter: Counter.new(prescale),
+    finished: [],
+    current: Tally { prescale },
+    next_prescale: prescale,
+  }
+}
+
+// Returns what the line saw and kept in a block, or none if that block hasn't begun.
+pub fn Line.tally(self, block: Int) -> read Tally? {
+  if block == @finished.size { @current } else { @finished.get(block) }
 }
 
 // Whether this block's count can take that many more candidates.
@@ -38,4 +53,68 @@ internal fn Line.offer(edit self, event: u64) -> Verdict {
   if not @counter.step() { return :vetoed }
   @current.kept.push(Kept { event })
   :accepted
+}
+
+internal fn Line.schedule(edit self, prescale: Prescale) { @next_prescale = prescale }
+
+// The counter carries over unless the prescale changes. If every block reset it, a line that sees
+// fewer than N candidates in a block would never accept one.
+internal fn Line.next_block(edit self) {
+  claim @follows(old self)
+
+  if @next_prescale != @counter.prescale { @counter = Counter.new(@next_prescale) }
+  @finished.push(replace(edit @current, Tally { prescale: @next_prescale }))
+}
+
+// The claims are written in terms of these definitions, which are never compiled.
+
+pub spec fn Line.candidates_since_reset(self) -> Int {
+  candidates_carried(@finished, @current.prescale) + @current.candidates
+}
+
+pub spec fn Line.accepted_since_reset(self) -> Int {
+  accepts_carried(@finished, @current.prescale) + @current.kept.size
+}
+
+// The candidates in the unbroken stretch of blocks with this prescale at the end of the list.
+spec fn candidates_carried(blocks: [Tally], prescale: Int) -> Int {
+  claim result >= 0
+
+  last = blocks.last() else return 0
+  if last.prescale != prescale { return 0 }
+  candidates_carried(blocks[..blocks.size - 1], prescale) + last.candidates
+}
+
+// The accepts in that same stretch.
+spec fn accepts_carried(blocks: [Tally], prescale: Int) -> Int {
+  last = blocks.last() else return 0
+  if last.prescale != prescale { return 0 }
+  accepts_carried(blocks[..blocks.size - 1], prescale) + last.kept.size
+}
+
+// This is the line as it stands just after the boundary that ended the current block of `before`.
+pub spec fn Line.follows(self, before: Line) -> Bool {
+  @name == before.name
+    and @finished == before.finished + [before.current]
+    and @current.prescale == before.next_prescale
+    and @next_prescale == before.next_prescale
+    and @current.candidates == 0
+    and @current.kept.size == 0
+}
+
+// The two differ at most in their counters and in what the current block has seen and kept.
+pub spec fn Line.is_in_same_block(self, before: Line) -> Bool {
+  @name == before.name
+    and @finished == before.finished
+    and @current.prescale == before.current.prescale
+    and @next_prescale == before.next_prescale
+}
+
+// The two differ only in the prescale that's waiting for the next block.
+pub spec fn Line.is_rescheduled(self, before: Line, prescale: Int) -> Bool {
+  @name == before.name
+    and @counter == before.counter
+    and @finished == before.finished
+    and @current == before.current
+    and @next_prescale == prescale
 }

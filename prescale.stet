@@ -1,7 +1,7 @@
 // Deterministic prescale counters for simulated trigger streams.
 //
 // A Run holds one counter for each line of a trigger menu. A line with prescale N accepts every Nth
-// candidate that it's offered.
+// candidate that it's offered, and new prescales take effect only when a luminosity block begins.
 
 pub module
 
@@ -25,32 +25,49 @@ pub data MenuLine { name: Text, prescale: Prescale }
 
 // Why a call was refused. A call that's refused changes nothing.
 pub type Problem =
+  | no_lines
   | duplicate_name(Text)
   | unknown_name(Text)
   | unknown_line(Int)
   | block_is_full(Int)
+  | wrong_prescale_count(lines: Size, prescales: Size)
 
 pub Problem is Shown {
   fn text(self) -> Text {
     match self {
+      :no_lines => "a run needs at least one trigger line"
       :duplicate_name(name) => "two trigger lines are named {name}"
       :unknown_name(name) => "no trigger line is named {name}"
       :unknown_line(line) => "there is no trigger line {line}"
       :block_is_full(line) => "trigger line {line} can't count that many candidates in one block"
+      :wrong_prescale_count(lines, prescales) =>
+        "{prescales.with_noun("prescale", "prescales")} for {lines.with_noun("line", "lines")}"
     }
   }
 }
 
-pub type Run { pub readonly lines: List<Line> }
+// `block` is the number of the current luminosity block, from 0.
+pub type Run { pub readonly lines: List<Line>, pub readonly block: Size }
+  claim @lines.size > 0
+  claim every line in @lines { line.finished.size == @block }
+
+  // A change of prescale never takes effect in the middle of a block.
+  claim every pub method except [next_block] {
+    @block == old @block and @lines.size == old @lines.size and every number, line in @lines {
+      line.counter.prescale == old @lines[number].counter.prescale
+    }
+  }
 
 pub Run is Equal
 
 pub fn Run.new(menu: Menu) -> Run fails Problem {
   check_names(menu.lines.map(line => line.name))
-  Run { lines: menu.lines.map(line => Line.new(line.name, line.prescale)) }
+  Run { lines: menu.lines.map(line => Line.new(line.name, line.prescale)), block: 0 }
 }
 
 fn check_names(names: [Text]) fails Problem {
+  if names.is_empty() { fail :no_lines }
+
   var seen = Set<Text>()
   for name in names {
     if seen.has(name) { fail :duplicate_name(name) }
@@ -72,18 +89,19 @@ pub fn Run.offer(edit self, line: Int, event: u64) -> Verdict fails Problem {
   claim if fails { self == old self }
   claim @only_line_changed(old self, line)
 
-  // The Nth, the 2Nth and so on are accepted, and no others.
+  // The Nth candidate since the reset is accepted, and the 2Nth, and so on, and no others.
   claim if succeeds {
-    (result == :accepted) == (@lines[line].current.candidates % @lines[line].current.prescale == 0)
+    after = @lines[line]
+    (result == :accepted) == (after.candidates_since_reset() % after.current.prescale == 0)
   }
 
   claim if succeeds {
-    before = old @lines[line].current
-    after = @lines[line].current
-    after.prescale == before.prescale
-      and after.candidates == before.candidates + 1
-      and after.kept
-        == if result == :accepted { before.kept + [Kept { event }] } else { before.kept }
+    before = old @lines[line]
+    after = @lines[line]
+    after.is_in_same_block(before)
+      and after.current.candidates == before.current.candidates + 1
+      and after.current.kept
+        == before.current.kept + if result == :accepted { [Kept { event }] } else { [] }
   }
 
   @check_room(line, 1)
@@ -93,6 +111,29 @@ pub fn Run.offer(edit self, line: Int, event: u64) -> Verdict fails Problem {
 fn Run.check_room(self, line: Int, candidates: Size) fails Problem {
   if not (0 <= line < @lines.size) { fail :unknown_line(line) }
   if not @lines[line].has_room_for(candidates) { fail :block_is_full(line) }
+}
+
+// Sets the prescales for the next block, one for each line in the menu's order. They replace any
+// that were scheduled earlier in this block.
+pub fn Run.schedule(edit self, prescales: [Prescale]) fails Problem {
+  claim fails == (prescales.size != @lines.size)
+  claim if fails { self == old self }
+  claim if succeeds {
+    every number, line in @lines { line.is_rescheduled(old @lines[number], prescales[number]) }
+  }
+
+  if prescales.size != @lines.size { fail :wrong_prescale_count(@lines.size, prescales.size) }
+  for number, edit line in @lines { line.schedule(prescales[number]) }
+}
+
+// Ends the current block and begins the next, with the prescales that were last scheduled. A line
+// is reset if its prescale changes, and otherwise goes on counting.
+pub fn Run.next_block(edit self) {
+  claim @block == old @block + 1 and @lines.size == old @lines.size
+  claim every number, line in @lines { line.follows(old @lines[number]) }
+
+  for edit line in @lines { line.next_block() }
+  @block += 1
 }
 
 // The claims above are written in terms of these definitions, which are never compiled.

@@ -43,9 +43,76 @@ test "a menu can't have two lines of one name" {
   expect Run.new(menu) fails :duplicate_name("muon")
 }
 
+expect Run.new(Menu { lines: [] }) fails :no_lines
+
 test "an offer to an unknown line is refused" {
   var run = Run.new(two_lines(2, 3))
   line = each(-1, 2)
   expect run.offer(line, 7) fails :unknown_line(line)
   expect run == Run.new(two_lines(2, 3))
+}
+
+fn offer_range(edit run: Run, line: Int, first: u64, last: u64) {
+  for event in first..=last { _ = run.offer(line, event) }
+}
+
+fn events_in_block(run: Run, line: Int, block: Int) -> List<u64> {
+  events_of((run.lines[line].tally(block) else panic("no such block")).kept)
+}
+
+test "new prescales wait for the block boundary" {
+  var run = Run.new(two_lines(2, 3))
+  offer_range(edit run, muon, 1, 3)
+  run.schedule([3, 3])
+  offer_range(edit run, muon, 4, 9)
+  run.next_block()
+  offer_range(edit run, muon, 10, 16)
+
+  expect events_in_block(run, muon, 0) == [2, 4, 6, 8]
+  expect events_in_block(run, muon, 1) == [12, 15]
+}
+
+test "only a line whose prescale changes is reset" {
+  var run = Run.new(two_lines(3, 3))
+  for line in [muon, jet] { offer_range(edit run, line, 1, 2) }
+  run.schedule([4, 3])
+  run.next_block()
+  expect run.lines.map(line => line.counter.value) == [0, 2]
+}
+
+test "a rare line accepts in the end, though no block has N candidates" {
+  var run = Run.new(two_lines(5, 1))
+  for event in u64(1)..=10 {
+    expect (run.offer(muon, event) == :accepted) == (event == 5 or event == 10)
+    run.next_block()
+  }
+}
+
+test "the last set that's scheduled wins, and stays for later blocks" {
+  var run = Run.new(two_lines(3, 3))
+  offer_range(edit run, muon, 1, 2)
+  run.schedule([7, 7])
+  run.schedule([3, 5])
+  run.next_block()
+  run.next_block()
+  expect run.lines.map(line => (line.counter.prescale, line.counter.value)) == [(3, 2), (5, 0)]
+}
+
+test "a set needs one prescale for each line" {
+  var run = Run.new(two_lines(2, 3))
+  expect run.schedule([5]) fails :wrong_prescale_count(2, 1)
+  expect run.schedule([5, 5, 5]) fails :wrong_prescale_count(2, 3)
+  expect run == Run.new(two_lines(2, 3))
+}
+
+test "each block has its own tally, even if it was empty" {
+  var run = Run.new(two_lines(2, 3))
+  run.next_block()
+  offer_range(edit run, jet, 1, 4)
+
+  line = run.lines[jet]
+  expect run.block == 1
+  expect line.tally(0) == Tally { prescale: 3 }
+  expect line.tally(1) == Tally { prescale: 3, candidates: 4, kept: [Kept { event: 3 }] }
+  expect line.tally(2) is none and line.tally(-1) is none
 }
