@@ -48,11 +48,58 @@ internal fn Line.has_room_for(self, candidates: Size) -> Bool {
 
 internal fn Line.offer(edit self, event: u64) -> Verdict {
   require @has_room_for(1)
+  claim @is_in_same_block(old self) and @current.candidates == old @current.candidates + 1
+  claim (result == :accepted) == (old @counter.value == @counter.prescale - 1)
+  claim @counter.value == if result == :accepted { 0 } else { old @counter.value + 1 }
+  claim @current.kept == old @current.kept + if result == :accepted { [Kept { event }] } else { [] }
 
   @current.candidates += 1
   if not @counter.step() { return :vetoed }
   @current.kept.push(Kept { event })
   :accepted
+}
+
+// Jumps from one accept to the next, so the vetoed events are never read.
+internal fn Line.offer_batch(edit self, events: [u64]) {
+  require @has_room_for(events.size)
+  claim same as Line.offer_each
+
+  prove every i in 0..=events.size {
+    Line.offer_each.after(i).self.is_in_same_block(self)
+      and Line.offer_each.after(i).self.current.candidates == @current.candidates + i
+  }
+
+  var at = 0, until_accept = @counter.prescale - @counter.value
+  while until_accept <= events.size - at {
+    invariant 0 <= at <= events.size and 1 <= until_accept <= @counter.prescale
+    invariant @current.kept == Line.offer_each.after(at).self.current.kept
+    invariant until_accept == @counter.prescale - Line.offer_each.after(at).self.counter.value
+
+    // The plain version vetoes everything that's jumped over.
+    prove every i in at..at + until_accept {
+      Line.offer_each.after(i).self.current.kept == @current.kept
+        and Line.offer_each.after(i).self.counter.value == @counter.prescale - until_accept + i - at
+    }
+
+    at += until_accept
+    @current.kept.push(Kept { event: events[at - 1] })
+    until_accept = @counter.prescale
+  }
+
+  prove every i in at..=events.size {
+    Line.offer_each.after(i).self.current.kept == @current.kept
+      and Line.offer_each.after(i).self.counter.value == @counter.prescale - until_accept + i - at
+  }
+
+  @current.candidates += events.size
+  _ = @counter.advance(events.size)
+}
+
+// The plain version of offer_batch.
+internal fn Line.offer_each(edit self, events: [u64]) {
+  require @has_room_for(events.size)
+
+  for event in events { _ = @offer(event) }
 }
 
 internal fn Line.schedule(edit self, prescale: Prescale) { @next_prescale = prescale }

@@ -108,6 +108,41 @@ pub fn Run.offer(edit self, line: Int, event: u64) -> Verdict fails Problem {
   @lines[line].offer(event)
 }
 
+// Offers candidates to a line in order, and returns those that it kept. The time that it takes
+// depends on how many are kept, and not on how many are offered.
+pub fn Run.offer_batch(edit self, line: Int, events: [u64]) -> List<Kept> fails Problem {
+  claim same as Run.offer_each
+
+  @check_room(line, events.size)
+  kept_before = @lines[line].current.kept.size
+
+  // The run's plain version takes the line through the same states as the line's own does.
+  prove every i in 0..=events.size {
+    stepped = Run.offer_each.after(i).self
+    stepped.block == @block
+      and stepped.only_line_changed(self, line)
+      and stepped.lines[line] == Line.offer_each.given(@lines[line], events).after(i).self
+      and stepped.lines[line].current.candidates == @lines[line].current.candidates + i
+      and stepped.lines[line].current.kept
+        == @lines[line].current.kept + Run.offer_each.after(i).kept
+  }
+
+  @lines[line].offer_batch(events)
+  copy @lines[line].current.kept[kept_before..]
+}
+
+// The plain version of offer_batch.
+fn Run.offer_each(edit self, line: Int, events: [u64]) -> List<Kept> fails Problem {
+  @check_room(line, events.size)
+
+  var kept = List<Kept>()
+  for event in events {
+    if @offer(line, event) == :accepted { kept.push(Kept { event }) }
+  }
+
+  kept
+}
+
 fn Run.check_room(self, line: Int, candidates: Size) fails Problem {
   if not (0 <= line < @lines.size) { fail :unknown_line(line) }
   if not @lines[line].has_room_for(candidates) { fail :block_is_full(line) }

@@ -116,3 +116,45 @@ test "each block has its own tally, even if it was empty" {
   expect line.tally(1) == Tally { prescale: 3, candidates: 4, kept: [Kept { event: 3 }] }
   expect line.tally(2) is none and line.tally(-1) is none
 }
+
+fn numbered(first: u64, last: u64) -> List<u64> {
+  var events = List<u64>()
+  for event in first..=last { events.push(event) }
+  events
+}
+
+test "a batch returns what it kept, and the next one goes on counting" {
+  var run = Run.new(two_lines(4, 1))
+  expect events_of(run.offer_batch(muon, numbered(1, 10))) == [4, 8]
+  expect run.offer_batch(muon, []).is_empty()
+  expect run.offer_batch(muon, [11]).is_empty()
+  expect events_of(run.offer_batch(muon, numbered(12, 16))) == [12, 16]
+  expect events_in_block(run, muon, 0) == [4, 8, 12, 16]
+}
+
+test "a batch equals its candidates one by one, wherever it's split" {
+  for prescale in 1..=5 {
+    for split in 0..=12 {
+      var batched = Run.new(two_lines(prescale, 1)), stepped = Run.new(two_lines(prescale, 1))
+      events = numbered(1, 12)
+      kept = batched.offer_batch(muon, events[..split]) + batched.offer_batch(muon, events[split..])
+      expect kept == stepped.offer_each(muon, events) and batched == stepped
+    }
+  }
+}
+
+test "event numbers may repeat, and come in any order" {
+  var run = Run.new(two_lines(2, 1))
+  largest = u64.max_value()
+  expect events_of(run.offer_batch(muon, [9, largest, 5, 0, 0, 0])) == [largest, 0, 0]
+}
+
+test "the largest prescale vetoes a whole batch" {
+  var run = Run.new(two_lines(Int.max_value(), 1))
+  expect run.offer_batch(muon, numbered(1, 5)).is_empty() and run.lines[muon].counter.value == 5
+}
+
+test "even an empty batch needs a real line" {
+  var run = Run.new(two_lines(2, 3))
+  expect run.offer_batch(2, []) fails :unknown_line(2)
+}
