@@ -2,17 +2,25 @@
 
 import ./counter { Count, Counter, Prescale }
 
-// What a line did with a candidate.
-pub type Verdict = accepted | vetoed
+// What a line did with a candidate. `bypassed` means that the prescale vetoed it, and it was kept
+// anyway for calibration.
+pub type Verdict = accepted | vetoed | bypassed
 
 // An event that a line kept. Its number is the caller's, and is never looked at.
-pub data Kept { event: u64 }
+pub data Kept { event: u64, is_bypassed: Bool = false }
 
 // What one line saw and kept in one luminosity block.
 pub data Tally { prescale: Prescale, candidates: Count = 0, kept: List<Kept> = [] }
 
+// Counts the events that the prescale accepted.
+pub fn Tally.accepted(self) -> Int { @kept.count(each => not each.is_bypassed) }
+
+// Counts the events that were kept only because the veto was bypassed.
+pub fn Tally.bypassed(self) -> Int { @kept.count(each => each.is_bypassed) }
+
 pub type Line {
   pub readonly name: Text,
+  pub readonly is_bypassed: Bool,
   pub readonly counter: Counter,
   pub readonly finished: List<Tally>,  // The blocks that have ended, from block 0 on.
   pub readonly current: Tally,
@@ -24,11 +32,15 @@ pub type Line {
   // After k candidates with prescale N, k / N have been accepted, however many blocks they span.
   claim @accepted_since_reset() == @candidates_since_reset() / @current.prescale
 
+  // A bypassed line keeps every candidate, and any other line keeps only what it accepts.
+  claim @current.kept.size == if @is_bypassed { @current.candidates } else { @current.accepted() }
+
 pub Line is Equal
 
-internal fn Line.new(name: Str, prescale: Prescale) -> Line {
+internal fn Line.new(name: Str, prescale: Prescale, is_bypassed: Bool) -> Line {
   Line {
     name,
+    is_bypassed,
     counter: Counter.new(prescale),
     finished: [],
     current: Tally { prescale },
@@ -51,18 +63,23 @@ internal fn Line.offer(edit self, event: u64) -> Verdict {
   claim @is_in_same_block(old self) and @current.candidates == old @current.candidates + 1
   claim (result == :accepted) == (old @counter.value == @counter.prescale - 1)
   claim @counter.value == if result == :accepted { 0 } else { old @counter.value + 1 }
-  claim @current.kept == old @current.kept + if result == :accepted { [Kept { event }] } else { [] }
+  claim (result == :bypassed) == (@is_bypassed and result != :accepted)
+  claim @current.kept == old @current.kept + kept_for(event, result)
 
   @current.candidates += 1
-  if not @counter.step() { return :vetoed }
-  @current.kept.push(Kept { event })
-  :accepted
+  is_accepted = @counter.step()
+  if not is_accepted and not @is_bypassed { return :vetoed }
+  @current.kept.push(Kept { event, is_bypassed: not is_accepted })
+  if is_accepted { :accepted } else { :bypassed }
 }
 
 // Jumps from one accept to the next, so the vetoed events are never read.
 internal fn Line.offer_batch(edit self, events: [u64]) {
   require @has_room_for(events.size)
   claim same as Line.offer_each
+
+  // A bypassed line keeps every event, so it has nothing to jump over.
+  if @is_bypassed { return @offer_each(events) }
 
   prove every i in 0..=events.size {
     Line.offer_each.after(i).self.is_in_same_block(self)
@@ -72,6 +89,9 @@ internal fn Line.offer_batch(edit self, events: [u64]) {
   var at = 0, until_accept = @counter.prescale - @counter.value
   while until_accept <= events.size - at {
     invariant 0 <= at <= events.size and 1 <= until_accept <= @counter.prescale
+    invariant @current.kept.size == @current.accepted()
+    invariant (@accepted_since_reset() + 1) * @counter.prescale
+      == @candidates_since_reset() + at + until_accept
     invariant @current.kept == Line.offer_each.after(at).self.current.kept
     invariant until_accept == @counter.prescale - Line.offer_each.after(at).self.counter.value
 
@@ -115,12 +135,17 @@ internal fn Line.next_block(edit self) {
 
 // The claims are written in terms of these definitions, which are never compiled.
 
+// What a verdict adds to a line's kept events.
+pub spec fn kept_for(event: u64, verdict: Verdict) -> [Kept] {
+  if verdict == :vetoed { [] } else { [Kept { event, is_bypassed: verdict == :bypassed }] }
+}
+
 pub spec fn Line.candidates_since_reset(self) -> Int {
   candidates_carried(@finished, @current.prescale) + @current.candidates
 }
 
 pub spec fn Line.accepted_since_reset(self) -> Int {
-  accepts_carried(@finished, @current.prescale) + @current.kept.size
+  accepts_carried(@finished, @current.prescale) + @current.accepted()
 }
 
 // The candidates in the unbroken stretch of blocks with this prescale at the end of the list.
@@ -136,12 +161,13 @@ spec fn candidates_carried(blocks: [Tally], prescale: Int) -> Int {
 spec fn accepts_carried(blocks: [Tally], prescale: Int) -> Int {
   last = blocks.last() else return 0
   if last.prescale != prescale { return 0 }
-  accepts_carried(blocks[..blocks.size - 1], prescale) + last.kept.size
+  accepts_carried(blocks[..blocks.size - 1], prescale) + last.accepted()
 }
 
 // This is the line as it stands just after the boundary that ended the current block of `before`.
 pub spec fn Line.follows(self, before: Line) -> Bool {
   @name == before.name
+    and @is_bypassed == before.is_bypassed
     and @finished == before.finished + [before.current]
     and @current.prescale == before.next_prescale
     and @next_prescale == before.next_prescale
@@ -152,6 +178,7 @@ pub spec fn Line.follows(self, before: Line) -> Bool {
 // The two differ at most in their counters and in what the current block has seen and kept.
 pub spec fn Line.is_in_same_block(self, before: Line) -> Bool {
   @name == before.name
+    and @is_bypassed == before.is_bypassed
     and @finished == before.finished
     and @current.prescale == before.current.prescale
     and @next_prescale == before.next_prescale
@@ -160,6 +187,7 @@ pub spec fn Line.is_in_same_block(self, before: Line) -> Bool {
 // The two differ only in the prescale that's waiting for the next block.
 pub spec fn Line.is_rescheduled(self, before: Line, prescale: Int) -> Bool {
   @name == before.name
+    and @is_bypassed == before.is_bypassed
     and @counter == before.counter
     and @finished == before.finished
     and @current == before.current

@@ -9,7 +9,7 @@ must be proved
 must not panic
 
 import ./counter
-import ./line as trigger_line
+import ./line as trigger_line { kept_for }
 
 pub type Count = counter.Count
 pub type Counter = counter.Counter
@@ -20,7 +20,8 @@ pub type Tally = trigger_line.Tally
 pub type Verdict = trigger_line.Verdict
 
 // The trigger lines, with the prescales that they start with. They're numbered from 0, in order.
-pub data Menu { lines: List<MenuLine> }
+// A menu bans bypass unless it says otherwise.
+pub data Menu { lines: List<MenuLine>, allows_bypass: Bool = false }
 pub data MenuLine { name: Text, prescale: Prescale }
 
 // Why a call was refused. A call that's refused changes nothing.
@@ -31,6 +32,7 @@ pub type Problem =
   | unknown_line(Int)
   | block_is_full(Int)
   | wrong_prescale_count(lines: Size, prescales: Size)
+  | bypass_banned
 
 pub Problem is Shown {
   fn text(self) -> Text {
@@ -42,6 +44,7 @@ pub Problem is Shown {
       :block_is_full(line) => "trigger line {line} can't count that many candidates in one block"
       :wrong_prescale_count(lines, prescales) =>
         "{prescales.with_noun("prescale", "prescales")} for {lines.with_noun("line", "lines")}"
+      :bypass_banned => "this menu bans bypassing the prescale veto"
     }
   }
 }
@@ -58,18 +61,62 @@ pub type Run { pub readonly lines: List<Line>, pub readonly block: Size }
     }
   }
 
+  // Bypass is chosen when a run starts, and nothing turns it on or off later.
+  claim every pub method {
+    every number, line in @lines { line.is_bypassed == old @lines[number].is_bypassed }
+  }
+
 pub Run is Equal
 
+// Starts a production run, at block 0.
 pub fn Run.new(menu: Menu) -> Run fails Problem {
+  claim succeeds == menu.is_valid()
+  claim if succeeds {
+    result.is_start_of(menu) and every line in result.lines { not line.is_bypassed }
+  }
+
+  start_run(menu, [])
+}
+
+// Starts a calibration run, in which the named lines keep every candidate. Their counters run as
+// usual, and each event that the prescale would have vetoed is flagged as bypassed.
+pub restricted fn Run.with_bypass(menu: Menu, bypassed: [Text]) -> Run fails Problem {
+  weakens "The named lines also keep the events that their prescales veto."
+  claim succeeds
+    == (menu.allows_bypass and menu.is_valid() and every name in bypassed { menu.has_line(name) })
+  claim if succeeds {
+    result.is_start_of(menu)
+      and every line in result.lines { line.is_bypassed == bypassed.has(line.name) }
+  }
+
+  if not menu.allows_bypass { fail :bypass_banned }
+  for name in bypassed {
+    if not menu.has_line(name) { fail :unknown_name(name) }
+  }
+
+  start_run(menu, bypassed)
+}
+
+fn Menu.has_line(self, name: Str) -> Bool { @lines.any(line => line.name == name) }
+
+fn start_run(menu: Menu, bypassed: [Text]) -> Run fails Problem {
   check_names(menu.lines.map(line => line.name))
-  Run { lines: menu.lines.map(line => Line.new(line.name, line.prescale)), block: 0 }
+  lines = menu.lines.map(line => Line.new(line.name, line.prescale, bypassed.has(line.name)))
+  Run { lines, block: 0 }
 }
 
 fn check_names(names: [Text]) fails Problem {
+  claim succeeds == are_valid_names(names)
+
   if names.is_empty() { fail :no_lines }
 
   var seen = Set<Text>()
-  for name in names {
+  for at, name in names {
+    invariant every other: Text { seen.has(other) == names[..at].has(other) }
+    invariant every i in 0..at {
+      every j in 0..i { names[i] != names[j] }
+    }
+
     if seen.has(name) { fail :duplicate_name(name) }
     seen.add(name)
   }
@@ -95,13 +142,15 @@ pub fn Run.offer(edit self, line: Int, event: u64) -> Verdict fails Problem {
     (result == :accepted) == (after.candidates_since_reset() % after.current.prescale == 0)
   }
 
+  // What isn't accepted is bypassed on a bypassed line, and vetoed on any other.
+  claim if succeeds and result != :accepted { (result == :bypassed) == @lines[line].is_bypassed }
+
   claim if succeeds {
     before = old @lines[line]
     after = @lines[line]
     after.is_in_same_block(before)
       and after.current.candidates == before.current.candidates + 1
-      and after.current.kept
-        == before.current.kept + if result == :accepted { [Kept { event }] } else { [] }
+      and after.current.kept == before.current.kept + kept_for(event, result)
   }
 
   @check_room(line, 1)
@@ -137,7 +186,8 @@ fn Run.offer_each(edit self, line: Int, events: [u64]) -> List<Kept> fails Probl
 
   var kept = List<Kept>()
   for event in events {
-    if @offer(line, event) == :accepted { kept.push(Kept { event }) }
+    verdict = @offer(line, event)
+    if verdict != :vetoed { kept.push(Kept { event, is_bypassed: verdict == :bypassed }) }
   }
 
   kept
@@ -172,6 +222,25 @@ pub fn Run.next_block(edit self) {
 }
 
 // The claims above are written in terms of these definitions, which are never compiled.
+
+// There's at least one name, and no two are the same.
+spec fn are_valid_names(names: [Text]) -> Bool {
+  names.size > 0 and every i in 0..names.size {
+    every j in 0..i { names[i] != names[j] }
+  }
+}
+
+pub spec fn Menu.is_valid(self) -> Bool { are_valid_names(@lines.map(line => line.name)) }
+
+// The run has the menu's lines and prescales, and has seen nothing yet.
+pub spec fn Run.is_start_of(self, menu: Menu) -> Bool {
+  @block == 0 and @lines.size == menu.lines.size and every number, line in @lines {
+    line.name == menu.lines[number].name
+      and line.next_prescale == menu.lines[number].prescale
+      and line.current.prescale == line.next_prescale
+      and line.current.candidates == 0
+  }
+}
 
 // The line exists, and its count for this block would still fit in an Int.
 pub spec fn Run.can_take(self, line: Int, candidates: Int) -> Bool {

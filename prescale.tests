@@ -158,3 +158,47 @@ test "even an empty batch needs a real line" {
   var run = Run.new(two_lines(2, 3))
   expect run.offer_batch(2, []) fails :unknown_line(2)
 }
+
+fn calibration_menu() -> Menu { Menu { ..two_lines(3, 2), allows_bypass: true } }
+
+test "a bypassed line keeps everything, and flags what its prescale vetoes" {
+  var run = Run.with_bypass(calibration_menu(), ["muon"])
+  expect run.offer(muon, 1) == :bypassed
+  expect run.offer_batch(muon, [2, 3, 4]) == [
+    Kept { event: 2, is_bypassed: true },
+    Kept { event: 3, is_bypassed: false },
+    Kept { event: 4, is_bypassed: true },
+  ]
+
+  tally = run.lines[muon].current
+  expect (tally.candidates, tally.accepted(), tally.bypassed()) == (4, 1, 3)
+}
+
+test "bypassing one line leaves the others prescaled" {
+  var run = Run.with_bypass(calibration_menu(), ["muon"])
+  expect run.offer(jet, 1) == :vetoed
+  expect run.offer_batch(jet, [2, 3, 4]) == [Kept { event: 2 }, Kept { event: 4 }]
+}
+
+test "without its flagged events, a calibration run is the production run" {
+  var calibration = Run.with_bypass(calibration_menu(), ["muon"])
+  var production = Run.new(calibration_menu())
+  for prescale in [3, 4, 4, 1, 2] {
+    events = numbered(1, 7)
+    unflagged = calibration.offer_batch(muon, events).filter(kept => not kept.is_bypassed)
+    expect unflagged == production.offer_batch(muon, events)
+
+    calibration.schedule([prescale, 2])
+    calibration.next_block()
+    production.schedule([prescale, 2])
+    production.next_block()
+  }
+}
+
+test "a menu bans bypass unless it allows it" {
+  expect Run.with_bypass(two_lines(3, 2), ["muon"]) fails :bypass_banned
+}
+
+test "a misspelled line isn't left prescaled without a word" {
+  expect Run.with_bypass(calibration_menu(), ["muon", "jets"]) fails :unknown_name("jets")
+}
