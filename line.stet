@@ -140,6 +140,10 @@ pub spec fn kept_for(event: u64, verdict: Verdict) -> [Kept] {
   if verdict == :vetoed { [] } else { [Kept { event, is_bypassed: verdict == :bypassed }] }
 }
 
+pub spec fn Line.first_prescale(self) -> Int {
+  if @finished.size == 0 { @current.prescale } else { @finished[0].prescale }
+}
+
 pub spec fn Line.candidates_since_reset(self) -> Int {
   candidates_carried(@finished, @current.prescale) + @current.candidates
 }

@@ -8,6 +8,8 @@ pub module
 must be proved
 must not panic
 
+part menu
+
 import ./counter
 import ./line as trigger_line { kept_for }
 
@@ -18,11 +20,6 @@ pub type Kept = trigger_line.Kept
 pub type Line = trigger_line.Line
 pub type Tally = trigger_line.Tally
 pub type Verdict = trigger_line.Verdict
-
-// The trigger lines, with the prescales that they start with. They're numbered from 0, in order.
-// A menu bans bypass unless it says otherwise.
-pub data Menu { lines: List<MenuLine>, allows_bypass: Bool = false }
-pub data MenuLine { name: Text, prescale: Prescale }
 
 // Why a call was refused. A call that's refused changes nothing.
 pub type Problem =
@@ -50,8 +47,12 @@ pub Problem is Shown {
 }
 
 // `block` is the number of the current luminosity block, from 0.
-pub type Run { pub readonly lines: List<Line>, pub readonly block: Size }
-  claim @lines.size > 0
+pub type Run { pub readonly menu: Menu, pub readonly lines: List<Line>, pub readonly block: Size }
+  claim @lines.size == @menu.lines.size
+  claim every number, line in @lines {
+    @menu.describes(number, line.name, line.first_prescale(), line.is_bypassed)
+  }
+
   claim every line in @lines { line.finished.size == @block }
 
   // A change of prescale never takes effect in the middle of a block.
@@ -61,73 +62,20 @@ pub type Run { pub readonly lines: List<Line>, pub readonly block: Size }
     }
   }
 
-  // Bypass is chosen when a run starts, and nothing turns it on or off later.
-  claim every pub method {
-    every number, line in @lines { line.is_bypassed == old @lines[number].is_bypassed }
-  }
+  // A run keeps its menu, so nothing turns bypass on or off once it has started.
+  claim every pub method { @menu == old @menu }
 
 pub Run is Equal
 
-// Starts a production run, at block 0.
-pub fn Run.new(menu: Menu) -> Run fails Problem {
-  claim succeeds == menu.is_valid()
-  claim if succeeds {
-    result.is_start_of(menu) and every line in result.lines { not line.is_bypassed }
+// Starts a run at block 0.
+pub fn Run.new(take menu: Menu) -> Run {
+  claim result.menu == menu and result.block == 0
+  claim every line in result.lines {
+    line.current.candidates == 0 and line.next_prescale == line.current.prescale
   }
 
-  start_run(menu, [])
-}
-
-// Starts a calibration run, in which the named lines keep every candidate. Their counters run as
-// usual, and each event that the prescale would have vetoed is flagged as bypassed.
-pub restricted fn Run.with_bypass(menu: Menu, bypassed: [Text]) -> Run fails Problem {
-  weakens "The named lines also keep the events that their prescales veto."
-  claim succeeds
-    == (menu.allows_bypass and menu.is_valid() and every name in bypassed { menu.has_line(name) })
-  claim if succeeds {
-    result.is_start_of(menu)
-      and every line in result.lines { line.is_bypassed == bypassed.has(line.name) }
-  }
-
-  if not menu.allows_bypass { fail :bypass_banned }
-  for name in bypassed {
-    if not menu.has_line(name) { fail :unknown_name(name) }
-  }
-
-  start_run(menu, bypassed)
-}
-
-fn Menu.has_line(self, name: Str) -> Bool { @lines.any(line => line.name == name) }
-
-fn start_run(menu: Menu, bypassed: [Text]) -> Run fails Problem {
-  check_names(menu.lines.map(line => line.name))
-  lines = menu.lines.map(line => Line.new(line.name, line.prescale, bypassed.has(line.name)))
-  Run { lines, block: 0 }
-}
-
-fn check_names(names: [Text]) fails Problem {
-  claim succeeds == are_valid_names(names)
-
-  if names.is_empty() { fail :no_lines }
-
-  var seen = Set<Text>()
-  for at, name in names {
-    invariant every other: Text { seen.has(other) == names[..at].has(other) }
-    invariant every i in 0..at {
-      every j in 0..i { names[i] != names[j] }
-    }
-
-    if seen.has(name) { fail :duplicate_name(name) }
-    seen.add(name)
-  }
-}
-
-// Returns the number by which the other calls know a line.
-pub fn Run.line_number(self, name: Str) -> Size fails Problem {
-  claim fails == not @lines.any(line => line.name == name)
-  claim if succeeds { result < @lines.size and @lines[result].name == name }
-
-  @lines.find_where(line => line.name == name) else fail :unknown_name(name)
+  lines = menu.lines.map(line => Line.new(line.name, line.prescale, menu.bypassed.has(line.name)))
+  Run { menu, lines, block: 0 }
 }
 
 // Offers one candidate to a line.
@@ -222,25 +170,6 @@ pub fn Run.next_block(edit self) {
 }
 
 // The claims above are written in terms of these definitions, which are never compiled.
-
-// There's at least one name, and no two are the same.
-spec fn are_valid_names(names: [Text]) -> Bool {
-  names.size > 0 and every i in 0..names.size {
-    every j in 0..i { names[i] != names[j] }
-  }
-}
-
-pub spec fn Menu.is_valid(self) -> Bool { are_valid_names(@lines.map(line => line.name)) }
-
-// The run has the menu's lines and prescales, and has seen nothing yet.
-pub spec fn Run.is_start_of(self, menu: Menu) -> Bool {
-  @block == 0 and @lines.size == menu.lines.size and every number, line in @lines {
-    line.name == menu.lines[number].name
-      and line.next_prescale == menu.lines[number].prescale
-      and line.current.prescale == line.next_prescale
-      and line.current.candidates == 0
-  }
-}
 
 // The line exists, and its count for this block would still fit in an Int.
 pub spec fn Run.can_take(self, line: Int, candidates: Int) -> Bool {

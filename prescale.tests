@@ -2,12 +2,10 @@ const muon = 0
 const jet = 1
 
 fn two_lines(muon_prescale: Prescale, jet_prescale: Prescale) -> Menu {
-  Menu {
-    lines: [
-      MenuLine { name: "muon", prescale: muon_prescale },
-      MenuLine { name: "jet", prescale: jet_prescale },
-    ],
-  }
+  Menu.new([
+    MenuLine { name: "muon", prescale: muon_prescale },
+    MenuLine { name: "jet", prescale: jet_prescale },
+  ])
 }
 
 fn events_of(kept: [Kept]) -> List<u64> { kept.map(each => each.event) }
@@ -32,18 +30,17 @@ test "an offer returns its verdict" {
 }
 
 test "a line is found by its name" {
-  run = Run.new(two_lines(2, 3))
-  expect run.line_number("jet") == jet
-  expect run.line_number("tau") fails :unknown_name("tau")
+  menu = two_lines(2, 3)
+  expect menu.line_number("jet") == jet
+  expect menu.line_number("tau") fails :unknown_name("tau")
 }
 
 test "a menu can't have two lines of one name" {
-  var menu = two_lines(2, 3)
-  menu.lines.push(MenuLine { name: "muon", prescale: 5 })
-  expect Run.new(menu) fails :duplicate_name("muon")
+  lines = two_lines(2, 3).lines + [MenuLine { name: "muon", prescale: 5 }]
+  expect Menu.new(lines) fails :duplicate_name("muon")
 }
 
-expect Run.new(Menu { lines: [] }) fails :no_lines
+expect Menu.new([]) fails :no_lines
 
 test "an offer to an unknown line is refused" {
   var run = Run.new(two_lines(2, 3))
@@ -159,10 +156,10 @@ test "even an empty batch needs a real line" {
   expect run.offer_batch(2, []) fails :unknown_line(2)
 }
 
-fn calibration_menu() -> Menu { Menu { ..two_lines(3, 2), allows_bypass: true } }
+fn calibration_menu() -> Menu { Menu.new(two_lines(3, 2).lines, allows_bypass: true) }
 
 test "a bypassed line keeps everything, and flags what its prescale vetoes" {
-  var run = Run.with_bypass(calibration_menu(), ["muon"])
+  var run = Run.new(calibration_menu().with_bypass(["muon"]))
   expect run.offer(muon, 1) == :bypassed
   expect run.offer_batch(muon, [2, 3, 4]) == [
     Kept { event: 2, is_bypassed: true },
@@ -175,13 +172,13 @@ test "a bypassed line keeps everything, and flags what its prescale vetoes" {
 }
 
 test "bypassing one line leaves the others prescaled" {
-  var run = Run.with_bypass(calibration_menu(), ["muon"])
+  var run = Run.new(calibration_menu().with_bypass(["muon"]))
   expect run.offer(jet, 1) == :vetoed
   expect run.offer_batch(jet, [2, 3, 4]) == [Kept { event: 2 }, Kept { event: 4 }]
 }
 
 test "without its flagged events, a calibration run is the production run" {
-  var calibration = Run.with_bypass(calibration_menu(), ["muon"])
+  var calibration = Run.new(calibration_menu().with_bypass(["muon"]))
   var production = Run.new(calibration_menu())
   for prescale in [3, 4, 4, 1, 2] {
     events = numbered(1, 7)
@@ -196,9 +193,9 @@ test "without its flagged events, a calibration run is the production run" {
 }
 
 test "a menu bans bypass unless it allows it" {
-  expect Run.with_bypass(two_lines(3, 2), ["muon"]) fails :bypass_banned
+  expect two_lines(3, 2).with_bypass(["muon"]) fails :bypass_banned
 }
 
 test "a misspelled line isn't left prescaled without a word" {
-  expect Run.with_bypass(calibration_menu(), ["muon", "jets"]) fails :unknown_name("jets")
+  expect calibration_menu().with_bypass(["muon", "jets"]) fails :unknown_name("jets")
 }

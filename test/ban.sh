@@ -19,7 +19,7 @@ build() {
 import physics/prescale { Menu, MenuLine, Run }
 
 fn main() {
-  menu = Menu { lines: [MenuLine { name: "muon", prescale: 3 }], allows_bypass: true }
+  menu = Menu.new([MenuLine { name: "muon", prescale: 3 }], allows_bypass: true)
   var run = $1
   Console.print("{run.offer(0, 1)}")
 }
@@ -40,11 +40,11 @@ banned() {
   grep -q "^src/main.stet:.*over-limits.*$3" report || { cat report; exit 1; }
 }
 
-by_name='nobody may use physics/prescale.Run.with_bypass'
+by_name='nobody may use physics/prescale.Menu.with_bypass'
 all='nobody may use other opt-outs'
 
-allowed 'Run.with_bypass(menu, ["muon"])' '' bypassed
+allowed 'Run.new(menu.with_bypass(["muon"]))' '' bypassed
 for ban in "$by_name" "$all"; do
   allowed 'Run.new(menu)' "$ban" vetoed
-  banned 'Run.with_bypass(menu, ["muon"])' "$ban" Run.with_bypass
+  banned 'Run.new(menu.with_bypass(["muon"]))' "$ban" Menu.with_bypass
 done
