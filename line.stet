@@ -1,5 +1,6 @@
 // One trigger line: its counter, and what it has seen and kept.
 
+import json { Json }
 import ./counter { Count, Counter, Prescale }
 
 // What a line did with a candidate. `bypassed` means that the prescale vetoed it, and it was kept
@@ -18,6 +19,14 @@ pub fn Tally.accepted(self) -> Int { @kept.count(each => not each.is_bypassed) }
 // Counts the events that were kept only because the veto was bypassed.
 pub fn Tally.bypassed(self) -> Int { @kept.count(each => each.is_bypassed) }
 
+// One line's part of an accept record. Its last block is the one that was still open.
+pub data LineRecord { name: Text, is_bypassed: Bool, blocks: List<Tally>, next_prescale: Prescale }
+
+pub LineRecord is Json
+
+// No counter could have made a record's tally for this block.
+internal data ImpossibleTally { block: Int }
+
 pub type Line {
   pub readonly name: Text,
   pub readonly is_bypassed: Bool,
@@ -28,12 +37,8 @@ pub type Line {
 }
   claim @counter.prescale == @current.prescale
   claim @counter.value == @candidates_since_reset() % @current.prescale
-
-  // After k candidates with prescale N, k / N have been accepted, however many blocks they span.
-  claim @accepted_since_reset() == @candidates_since_reset() / @current.prescale
-
-  // A bypassed line keeps every candidate, and any other line keeps only what it accepts.
-  claim @current.kept.size == if @is_bypassed { @current.candidates } else { @current.accepted() }
+  claim obey_rules(@finished, @is_bypassed)
+  claim @current.obeys_rules(@finished, @is_bypassed)
 
 pub Line is Equal
 
@@ -133,7 +138,92 @@ internal fn Line.next_block(edit self) {
   @finished.push(replace(edit @current, Tally { prescale: @next_prescale }))
 }
 
+internal fn Line.record(self) -> LineRecord {
+  claim @is_recorded_by(result)
+
+  LineRecord {
+    name: @name,
+    is_bypassed: @is_bypassed,
+    blocks: @finished + [@current],
+    next_prescale: @next_prescale,
+  }
+}
+
+internal fn Line.replay(record: LineRecord) -> Line fails ImpossibleTally {
+  require record.blocks.size > 0
+  claim succeeds == obey_rules(record.blocks, record.is_bypassed)
+  claim if succeeds { result.is_recorded_by(record) }
+
+  var counter = Counter.new(record.blocks[0].prescale)
+  for block, tally in record.blocks {
+    invariant obey_rules(record.blocks[..block], record.is_bypassed)
+    invariant counter.prescale == record.blocks[max(block - 1, 0)].prescale
+    invariant counter.value
+      == candidates_carried(record.blocks[..block], counter.prescale) % counter.prescale
+
+    if tally.prescale != counter.prescale { counter = Counter.new(tally.prescale) }
+    proof counter_is_enough(tally, record.blocks[..block], record.is_bypassed)
+    if not tally.agrees_with(edit counter, record.is_bypassed) { fail ImpossibleTally { block } }
+  }
+
+  last = record.blocks.size - 1
+  Line {
+    name: record.name,
+    is_bypassed: record.is_bypassed,
+    counter,
+    finished: copy record.blocks[..last],
+    current: record.blocks[last],
+    next_prescale: record.next_prescale,
+  }
+}
+
+// Runs the counter over this block's candidates, and returns whether it keeps what the tally says.
+fn Tally.agrees_with(self, edit counter: Counter, is_bypassed: Bool) -> Bool {
+  require counter.prescale == @prescale
+  claim result == @fits_counter(old counter.value, is_bypassed)
+  claim counter.prescale == @prescale
+  claim if result {
+    counter.value == (old counter.value + @candidates) % @prescale
+  }
+
+  if not is_bypassed {
+    return counter.advance(@candidates) == @kept.size and @accepted() == @kept.size
+  }
+
+  for at, kept in @kept {
+    invariant counter.prescale == @prescale
+    invariant @kept[..at].count(each => not each.is_bypassed) * @prescale + counter.value
+      == old counter.value + at
+    invariant every i in 0..at {
+      @kept[i].is_bypassed == ((old counter.value + i + 1) % @prescale != 0)
+    }
+
+    if counter.step() == kept.is_bypassed { return false }
+  }
+
+  @kept.size == @candidates
+}
+
 // The claims are written in terms of these definitions, which are never compiled.
+
+// The rules for one block of a line, given the blocks before it.
+pub spec fn Tally.obeys_rules(self, earlier: [Tally], is_bypassed: Bool) -> Bool {
+  carried = candidates_carried(earlier, @prescale)
+
+  // After k candidates since the reset, k / N have been accepted, however many blocks they span.
+  // A bypassed line keeps every candidate, and flags all but each Nth. Any other flags nothing.
+  accepts_carried(earlier, @prescale) + @accepted() == (carried + @candidates) / @prescale
+    and if is_bypassed {
+      @kept.size == @candidates
+        and every i, kept in @kept { kept.is_bypassed == ((carried + i + 1) % @prescale != 0) }
+    } else {
+      @kept.size == @accepted()
+    }
+}
+
+pub spec fn obey_rules(blocks: [Tally], is_bypassed: Bool) -> Bool {
+  every block, tally in blocks { tally.obeys_rules(blocks[..block], is_bypassed) }
+}
 
 // What a verdict adds to a line's kept events.
 pub spec fn kept_for(event: u64, verdict: Verdict) -> [Kept] {
@@ -196,4 +286,45 @@ pub spec fn Line.is_rescheduled(self, before: Line, prescale: Int) -> Bool {
     and @finished == before.finished
     and @current == before.current
     and @next_prescale == prescale
+}
+
+pub spec fn Line.is_recorded_by(self, record: LineRecord) -> Bool {
+  record.name == @name
+    and record.is_bypassed == @is_bypassed
+    and record.blocks == @finished + [@current]
+    and record.next_prescale == @next_prescale
+}
+
+// The rules for one block, given only the counter's value when it began.
+spec fn Tally.fits_counter(self, value: Int, is_bypassed: Bool) -> Bool {
+  @accepted() == (value + @candidates) / @prescale
+    and if is_bypassed {
+      @kept.size == @candidates
+        and every i, kept in @kept { kept.is_bypassed == ((value + i + 1) % @prescale != 0) }
+    } else {
+      @kept.size == @accepted()
+    }
+}
+
+// The counter's value is all that a block needs to know of the blocks before it.
+proof fn counter_is_enough(tally: Tally, earlier: [Tally], is_bypassed: Bool) {
+  require obey_rules(earlier, is_bypassed)
+
+  spec carried = candidates_carried(earlier, tally.prescale)
+  claim tally.obeys_rules(earlier, is_bypassed)
+    == tally.fits_counter(carried % tally.prescale, is_bypassed)
+
+  prove accepts_carried(earlier, tally.prescale) == carried / tally.prescale
+  whole_rounds_drop_out(carried, tally.candidates, tally.prescale)
+  prove every i in 0..tally.kept.size {
+    (carried + i + 1) % tally.prescale == (carried % tally.prescale + i + 1) % tally.prescale
+  } by {
+    whole_rounds_drop_out(carried, i + 1, tally.prescale)
+  }
+}
+
+proof fn whole_rounds_drop_out(carried: Int, more: Int, prescale: Int) {
+  require carried >= 0, more >= 0, prescale >= 1
+  claim (carried + more) % prescale == (carried % prescale + more) % prescale
+  claim (carried + more) / prescale == carried / prescale + (carried % prescale + more) / prescale
 }

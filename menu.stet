@@ -10,8 +10,7 @@ pub type Menu {
   pub readonly lines: List<MenuLine>,
   pub readonly allows_bypass: Bool,
   pub readonly bypassed: List<Text>,  // The names of the lines whose veto is bypassed.
-}
-  claim @lines.size > 0
+} where lines.size > 0
   claim @allows_bypass or @bypassed.is_empty()
 
 pub Menu is Equal

@@ -8,16 +8,18 @@ pub module
 must be proved
 must not panic
 
-part menu
+part menu, record
 
+import json { Json }
 import ./counter
-import ./line as trigger_line { kept_for }
+import ./line as trigger_line { kept_for, obey_rules }
 
 pub type Count = counter.Count
 pub type Counter = counter.Counter
 pub type Prescale = counter.Prescale
 pub type Kept = trigger_line.Kept
 pub type Line = trigger_line.Line
+pub type LineRecord = trigger_line.LineRecord
 pub type Tally = trigger_line.Tally
 pub type Verdict = trigger_line.Verdict
 
@@ -30,6 +32,10 @@ pub type Problem =
   | block_is_full(Int)
   | wrong_prescale_count(lines: Size, prescales: Size)
   | bypass_banned
+  | wrong_line_count(menu: Size, record: Size)
+  | wrong_block_count(Int)
+  | differs_from_menu(Int)
+  | impossible_tally(line: Int, block: Int)
 
 pub Problem is Shown {
   fn text(self) -> Text {
@@ -42,6 +48,13 @@ pub Problem is Shown {
       :wrong_prescale_count(lines, prescales) =>
         "{prescales.with_noun("prescale", "prescales")} for {lines.with_noun("line", "lines")}"
       :bypass_banned => "this menu bans bypassing the prescale veto"
+      :wrong_line_count(menu, record) =>
+        "the record has {record.with_noun("line", "lines")}, and the menu has {menu}"
+      :wrong_block_count(line) => "the record of line {line} has the wrong number of blocks"
+      :differs_from_menu(line) =>
+        "the record of line {line} differs from the menu in its name, first prescale or bypass"
+      :impossible_tally(line, block) =>
+        "line {line} can't have kept what the record says in block {block}"
     }
   }
 }

@@ -199,3 +199,94 @@ test "a menu bans bypass unless it allows it" {
 test "a misspelled line isn't left prescaled without a word" {
   expect calibration_menu().with_bypass(["muon", "jets"]) fails :unknown_name("jets")
 }
+
+// Ends in the middle of block 1, with a change of prescale waiting.
+fn sample_run(menu: Menu) -> Run {
+  var run = Run.new(menu)
+  for line in [muon, jet] { _ = run.offer_batch(line, numbered(1, 5)) }
+  run.schedule([3, 4])
+  run.next_block()
+  for line in [muon, jet] { _ = run.offer_batch(line, numbered(6, 9)) }
+  run.schedule([2, 4])
+  run
+}
+
+test "a record is saved as JSON, and replayed into a run that goes on as the first would" {
+  menu = calibration_menu().with_bypass(each([], ["muon"]))
+  var run = sample_run(menu)
+  var replayed = Run.replay(menu, json.decode_strict<Record>(json.encode(run.record())))
+  expect replayed == run
+  expect replayed.offer_batch(muon, numbered(10, 15)) == run.offer_batch(muon, numbered(10, 15))
+}
+
+test "a record's JSON" {
+  var run = Run.new(Menu.new([MenuLine { name: "muon", prescale: 2 }]))
+  _ = run.offer_batch(muon, [7, u64.max_value(), 9])
+  expect json.encode(run.record())
+    == `{"lines":[{"name":"muon","is_bypassed":false,"blocks":[`
+      + `{"prescale":2,"candidates":3,"kept":[{"event":18446744073709551615,"is_bypassed":false}]}`
+      + `],"next_prescale":2}]}`
+}
+
+test "JSON with a prescale of 0 or a negative count isn't a record" {
+  saved = json.encode(sample_run(calibration_menu()).record())
+  expect json.try_decode<Record>(saved.replace(`"prescale":4`, `"prescale":0`)) is none
+  expect json.try_decode<Record>(saved.replace(`"candidates":4`, `"candidates":-4`)) is none
+}
+
+test "a calibration record can't be replayed under a production menu" {
+  var record = sample_run(calibration_menu().with_bypass(["jet"])).record()
+  expect Run.replay(two_lines(3, 2), record) fails :differs_from_menu(jet)
+
+  // Nor can it pass for a production record.
+  record.lines[jet].is_bypassed = false
+  expect Run.replay(two_lines(3, 2), record) fails :impossible_tally(jet, 0)
+}
+
+test "a record of another menu is refused" {
+  var record = sample_run(two_lines(3, 2)).record()
+  expect Run.replay(two_lines(3, 5), record) fails :differs_from_menu(jet)
+  record.lines[muon].name = "tau"
+  expect Run.replay(two_lines(3, 2), record) fails :differs_from_menu(muon)
+  expect Run.replay(two_lines(3, 2), Record { lines: [] }) fails :wrong_line_count(2, 0)
+}
+
+test "a record with a block missing is refused" {
+  var record = sample_run(two_lines(3, 2)).record()
+  _ = record.lines[jet].blocks.pop()
+  expect Run.replay(two_lines(3, 2), record) fails :wrong_block_count(jet)
+  for edit line in record.lines { line.blocks.clear() }
+  expect Run.replay(two_lines(3, 2), record) fails :wrong_block_count(muon)
+}
+
+type Damage = lost_event | extra_event | flipped_flag | more_candidates
+
+test "a tally that no counter could have made is refused" {
+  menu = calibration_menu().with_bypass(["muon"])
+  var record = sample_run(menu).record()
+  line = each(muon, jet)
+  block = each(0, 1)
+  edit tally = record.lines[line].blocks[block]
+  match each(Damage.all) {
+    :lost_event => _ = tally.kept.pop()
+    :extra_event => tally.kept.push(Kept { event: 99 })
+    :flipped_flag => tally.kept[0].is_bypassed = not tally.kept[0].is_bypassed
+    :more_candidates => tally.candidates += tally.prescale
+  }
+
+  expect Run.replay(menu, record) fails :impossible_tally(line, block)
+}
+
+test "a block whose count is full refuses more, until the next block" {
+  largest = Int.max_value()
+  menu = two_lines(largest, 1)
+  var record = Run.new(menu).record()
+  record.lines[muon].blocks[0].candidates = largest - 1
+
+  var run = Run.replay(menu, record)
+  expect run.offer_batch(muon, [1, 2]) fails :block_is_full(muon)
+  expect run.offer(muon, 1) == :accepted
+  expect run.offer(muon, 2) fails :block_is_full(muon)
+  run.next_block()
+  expect run.offer(muon, 2) == :vetoed
+}

@@ -1,0 +1,75 @@
+// The accept record, and its replay.
+
+part of prescale
+
+// All that a run has counted and kept. Two runs kept the same events if their records are equal.
+pub data Record { lines: List<LineRecord> }
+
+pub Record is Json
+
+// Returns a copy of what the run has done so far, including the block that's still open.
+pub fn Run.record(self) -> Record {
+  claim result.lines.size == @lines.size
+  claim every number, line in @lines { line.is_recorded_by(result.lines[number]) }
+
+  Record { lines: @lines.map(line => line.record()) }
+}
+
+// Runs fresh counters over a record's counts, and returns the run that made it, which can then go
+// on. It fails unless a run of this menu could have made the record. So a calibration record can't
+// be replayed under a production menu.
+pub fn Run.replay(take menu: Menu, record: Record) -> Run fails Problem {
+  claim succeeds == record.is_possible_under(menu)
+  claim if succeeds {
+    result.menu == menu
+      and result.lines.size == record.lines.size
+      and every number, line in result.lines { line.is_recorded_by(record.lines[number]) }
+  }
+
+  if record.lines.size != menu.lines.size {
+    fail :wrong_line_count(menu.lines.size, record.lines.size)
+  }
+
+  blocks = record.lines[0].blocks.size
+  var lines = List<Line>()
+  for number, recorded in record.lines {
+    invariant lines.size == number
+    invariant every i in 0..number {
+      record.is_line_possible(menu, i) and lines[i].is_recorded_by(record.lines[i])
+    }
+
+    if recorded.blocks.is_empty() or recorded.blocks.size != blocks {
+      fail :wrong_block_count(number)
+    }
+
+    if not menu.matches(number, recorded) { fail :differs_from_menu(number) }
+    line = Line.replay(recorded) catch e { fail :impossible_tally(number, e.block) }
+    lines.push(line)
+  }
+
+  Run { menu, lines, block: blocks - 1 }
+}
+
+fn Menu.matches(self, number: Size, recorded: LineRecord) -> Bool {
+  require number < @lines.size, recorded.blocks.size > 0
+
+  line = @lines[number]
+  recorded.name == line.name
+    and recorded.blocks[0].prescale == line.prescale
+    and recorded.is_bypassed == @bypassed.has(line.name)
+}
+
+pub spec fn Record.is_possible_under(self, menu: Menu) -> Bool {
+  @lines.size == menu.lines.size
+    and every number in 0..@lines.size { @is_line_possible(menu, number) }
+}
+
+spec fn Record.is_line_possible(self, menu: Menu, number: Int) -> Bool {
+  require 0 <= number < @lines.size
+
+  line = @lines[number]
+  line.blocks.size > 0
+    and line.blocks.size == @lines[0].blocks.size
+    and menu.describes(number, line.name, line.blocks[0].prescale, line.is_bypassed)
+    and obey_rules(line.blocks, line.is_bypassed)
+}
