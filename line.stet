@@ -1,23 +1,12 @@
 // One trigger line: its counter, and what it has seen and kept.
 
 import json { Json }
-import ./counter { Count, Counter, Prescale }
+import ./counter { Counter, Prescale }
+import ./tally { Kept, Tally, accepts_carried, candidates_carried, counter_is_enough, obey_rules }
 
 // What a line did with a candidate. `bypassed` means that the prescale vetoed it, and it was kept
 // anyway for calibration.
 pub type Verdict = accepted | vetoed | bypassed
-
-// An event that a line kept. Its number is the caller's, and is never looked at.
-pub data Kept { event: u64, is_bypassed: Bool = false }
-
-// What one line saw and kept in one luminosity block.
-pub data Tally { prescale: Prescale, candidates: Count = 0, kept: List<Kept> = [] }
-
-// Counts the events that the prescale accepted.
-pub fn Tally.accepted(self) -> Int { @kept.count(each => not each.is_bypassed) }
-
-// Counts the events that were kept only because the veto was bypassed.
-pub fn Tally.bypassed(self) -> Int { @kept.count(each => each.is_bypassed) }
 
 // One line's part of an accept record. Its last block is the one that was still open.
 pub data LineRecord { name: Text, is_bypassed: Bool, blocks: List<Tally>, next_prescale: Prescale }
@@ -177,53 +166,7 @@ internal fn Line.replay(record: LineRecord) -> Line fails ImpossibleTally {
   }
 }
 
-// Runs the counter over this block's candidates, and returns whether it keeps what the tally says.
-fn Tally.agrees_with(self, edit counter: Counter, is_bypassed: Bool) -> Bool {
-  require counter.prescale == @prescale
-  claim result == @fits_counter(old counter.value, is_bypassed)
-  claim counter.prescale == @prescale
-  claim if result {
-    counter.value == (old counter.value + @candidates) % @prescale
-  }
-
-  if not is_bypassed {
-    return counter.advance(@candidates) == @kept.size and @accepted() == @kept.size
-  }
-
-  for at, kept in @kept {
-    invariant counter.prescale == @prescale
-    invariant @kept[..at].count(each => not each.is_bypassed) * @prescale + counter.value
-      == old counter.value + at
-    invariant every i in 0..at {
-      @kept[i].is_bypassed == ((old counter.value + i + 1) % @prescale != 0)
-    }
-
-    if counter.step() == kept.is_bypassed { return false }
-  }
-
-  @kept.size == @candidates
-}
-
 // The claims are written in terms of these definitions, which are never compiled.
-
-// The rules for one block of a line, given the blocks before it.
-pub spec fn Tally.obeys_rules(self, earlier: [Tally], is_bypassed: Bool) -> Bool {
-  carried = candidates_carried(earlier, @prescale)
-
-  // After k candidates since the reset, k / N have been accepted, however many blocks they span.
-  // A bypassed line keeps every candidate, and flags all but each Nth. Any other flags nothing.
-  accepts_carried(earlier, @prescale) + @accepted() == (carried + @candidates) / @prescale
-    and if is_bypassed {
-      @kept.size == @candidates
-        and every i, kept in @kept { kept.is_bypassed == ((carried + i + 1) % @prescale != 0) }
-    } else {
-      @kept.size == @accepted()
-    }
-}
-
-pub spec fn obey_rules(blocks: [Tally], is_bypassed: Bool) -> Bool {
-  every block, tally in blocks { tally.obeys_rules(blocks[..block], is_bypassed) }
-}
 
 // What a verdict adds to a line's kept events.
 pub spec fn kept_for(event: u64, verdict: Verdict) -> [Kept] {
@@ -240,22 +183,6 @@ pub spec fn Line.candidates_since_reset(self) -> Int {
 
 pub spec fn Line.accepted_since_reset(self) -> Int {
   accepts_carried(@finished, @current.prescale) + @current.accepted()
-}
-
-// The candidates in the unbroken stretch of blocks with this prescale at the end of the list.
-spec fn candidates_carried(blocks: [Tally], prescale: Int) -> Int {
-  claim result >= 0
-
-  last = blocks.last() else return 0
-  if last.prescale != prescale { return 0 }
-  candidates_carried(blocks[..blocks.size - 1], prescale) + last.candidates
-}
-
-// The accepts in that same stretch.
-spec fn accepts_carried(blocks: [Tally], prescale: Int) -> Int {
-  last = blocks.last() else return 0
-  if last.prescale != prescale { return 0 }
-  accepts_carried(blocks[..blocks.size - 1], prescale) + last.accepted()
 }
 
 // This is the line as it stands just after the boundary that ended the current block of `before`.
@@ -293,38 +220,4 @@ pub spec fn Line.is_recorded_by(self, record: LineRecord) -> Bool {
     and record.is_bypassed == @is_bypassed
     and record.blocks == @finished + [@current]
     and record.next_prescale == @next_prescale
-}
-
-// The rules for one block, given only the counter's value when it began.
-spec fn Tally.fits_counter(self, value: Int, is_bypassed: Bool) -> Bool {
-  @accepted() == (value + @candidates) / @prescale
-    and if is_bypassed {
-      @kept.size == @candidates
-        and every i, kept in @kept { kept.is_bypassed == ((value + i + 1) % @prescale != 0) }
-    } else {
-      @kept.size == @accepted()
-    }
-}
-
-// The counter's value is all that a block needs to know of the blocks before it.
-proof fn counter_is_enough(tally: Tally, earlier: [Tally], is_bypassed: Bool) {
-  require obey_rules(earlier, is_bypassed)
-
-  spec carried = candidates_carried(earlier, tally.prescale)
-  claim tally.obeys_rules(earlier, is_bypassed)
-    == tally.fits_counter(carried % tally.prescale, is_bypassed)
-
-  prove accepts_carried(earlier, tally.prescale) == carried / tally.prescale
-  whole_rounds_drop_out(carried, tally.candidates, tally.prescale)
-  prove every i in 0..tally.kept.size {
-    (carried + i + 1) % tally.prescale == (carried % tally.prescale + i + 1) % tally.prescale
-  } by {
-    whole_rounds_drop_out(carried, i + 1, tally.prescale)
-  }
-}
-
-proof fn whole_rounds_drop_out(carried: Int, more: Int, prescale: Int) {
-  require carried >= 0, more >= 0, prescale >= 1
-  claim (carried + more) % prescale == (carried % prescale + more) % prescale
-  claim (carried + more) / prescale == carried / prescale + (carried % prescale + more) / prescale
 }

@@ -12,15 +12,16 @@ part menu, record
 
 import json { Json }
 import ./counter
-import ./line as trigger_line { kept_for, obey_rules }
+import ./line as trigger_line { kept_for }
+import ./tally { obey_rules }
 
 pub type Count = counter.Count
 pub type Counter = counter.Counter
 pub type Prescale = counter.Prescale
-pub type Kept = trigger_line.Kept
+pub type Kept = tally.Kept
 pub type Line = trigger_line.Line
 pub type LineRecord = trigger_line.LineRecord
-pub type Tally = trigger_line.Tally
+pub type Tally = tally.Tally
 pub type Verdict = trigger_line.Verdict
 
 // Why a call was refused. A call that's refused changes nothing.

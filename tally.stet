@@ -1,0 +1,113 @@
+// What a line saw and kept in one block, and the rules that it has to obey.
+
+import ./counter { Count, Counter, Prescale }
+
+// An event that a line kept. Its number is the caller's, and is never looked at.
+pub data Kept { event: u64, is_bypassed: Bool = false }
+
+// What one line saw and kept in one luminosity block.
+pub data Tally { prescale: Prescale, candidates: Count = 0, kept: List<Kept> = [] }
+
+// Counts the events that the prescale accepted.
+pub fn Tally.accepted(self) -> Int { @kept.count(each => not each.is_bypassed) }
+
+// Counts the events that were kept only because the veto was bypassed.
+pub fn Tally.bypassed(self) -> Int { @kept.count(each => each.is_bypassed) }
+
+// Runs the counter over this block's candidates, and returns whether it keeps what the tally says.
+internal fn Tally.agrees_with(self, edit counter: Counter, is_bypassed: Bool) -> Bool {
+  require counter.prescale == @prescale
+  claim result == @fits_counter(old counter.value, is_bypassed)
+  claim counter.prescale == @prescale
+  claim if result {
+    counter.value == (old counter.value + @candidates) % @prescale
+  }
+
+  if not is_bypassed {
+    return counter.advance(@candidates) == @kept.size and @accepted() == @kept.size
+  }
+
+  for at, kept in @kept {
+    invariant counter.prescale == @prescale
+    invariant @kept[..at].count(each => not each.is_bypassed) * @prescale + counter.value
+      == old counter.value + at
+    invariant every i in 0..at {
+      @kept[i].is_bypassed == ((old counter.value + i + 1) % @prescale != 0)
+    }
+
+    if counter.step() == kept.is_bypassed { return false }
+  }
+
+  @kept.size == @candidates
+}
+
+// The rules are stated by these definitions, which are never compiled.
+
+// The rules for one block of a line, given the blocks before it.
+pub spec fn Tally.obeys_rules(self, earlier: [Tally], is_bypassed: Bool) -> Bool {
+  carried = candidates_carried(earlier, @prescale)
+
+  // After k candidates since the reset, k / N have been accepted, however many blocks they span.
+  // A bypassed line keeps every candidate, and flags all but each Nth. Any other flags nothing.
+  accepts_carried(earlier, @prescale) + @accepted() == (carried + @candidates) / @prescale
+    and if is_bypassed {
+      @kept.size == @candidates
+        and every i, kept in @kept { kept.is_bypassed == ((carried + i + 1) % @prescale != 0) }
+    } else {
+      @kept.size == @accepted()
+    }
+}
+
+pub spec fn obey_rules(blocks: [Tally], is_bypassed: Bool) -> Bool {
+  every block, tally in blocks { tally.obeys_rules(blocks[..block], is_bypassed) }
+}
+
+// The candidates in the unbroken stretch of blocks with this prescale at the end of the list.
+pub spec fn candidates_carried(blocks: [Tally], prescale: Int) -> Int {
+  claim result >= 0
+
+  last = blocks.last() else return 0
+  if last.prescale != prescale { return 0 }
+  candidates_carried(blocks[..blocks.size - 1], prescale) + last.candidates
+}
+
+// The accepts in that same stretch.
+pub spec fn accepts_carried(blocks: [Tally], prescale: Int) -> Int {
+  last = blocks.last() else return 0
+  if last.prescale != prescale { return 0 }
+  accepts_carried(blocks[..blocks.size - 1], prescale) + last.accepted()
+}
+
+// The rules for one block, given only the counter's value when it began.
+spec fn Tally.fits_counter(self, value: Int, is_bypassed: Bool) -> Bool {
+  @accepted() == (value + @candidates) / @prescale
+    and if is_bypassed {
+      @kept.size == @candidates
+        and every i, kept in @kept { kept.is_bypassed == ((value + i + 1) % @prescale != 0) }
+    } else {
+      @kept.size == @accepted()
+    }
+}
+
+// The counter's value is all that a block needs to know of the blocks before it.
+internal proof fn counter_is_enough(tally: Tally, earlier: [Tally], is_bypassed: Bool) {
+  require obey_rules(earlier, is_bypassed)
+
+  spec carried = candidates_carried(earlier, tally.prescale)
+  claim tally.obeys_rules(earlier, is_bypassed)
+    == tally.fits_counter(carried % tally.prescale, is_bypassed)
+
+  prove accepts_carried(earlier, tally.prescale) == carried / tally.prescale
+  whole_rounds_drop_out(carried, tally.candidates, tally.prescale)
+  prove every i in 0..tally.kept.size {
+    (carried + i + 1) % tally.prescale == (carried % tally.prescale + i + 1) % tally.prescale
+  } by {
+    whole_rounds_drop_out(carried, i + 1, tally.prescale)
+  }
+}
+
+proof fn whole_rounds_drop_out(carried: Int, more: Int, prescale: Int) {
+  require carried >= 0, more >= 0, prescale >= 1
+  claim (carried + more) % prescale == (carried % prescale + more) % prescale
+  claim (carried + more) / prescale == carried / prescale + (carried % prescale + more) / prescale
+}
