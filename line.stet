@@ -71,6 +71,7 @@ internal fn Line.offer(edit self, event: u64) -> Verdict {
 internal fn Line.offer_batch(edit self, events: [u64]) {
   require @has_room_for(events.size)
   claim same as Line.offer_each
+  claim @current.candidates == old @current.candidates + events.size
 
   // A bypassed line keeps every event, so it has nothing to jump over.
   if @is_bypassed { return @offer_each(events) }
@@ -112,6 +113,7 @@ internal fn Line.offer_batch(edit self, events: [u64]) {
 // The plain version of offer_batch.
 internal fn Line.offer_each(edit self, events: [u64]) {
   require @has_room_for(events.size)
+  claim @current.candidates == old @current.candidates + events.size
 
   for event in events { _ = @offer(event) }
 }

@@ -123,6 +123,11 @@ pub fn Run.offer(edit self, line: Int, event: u64) -> Verdict fails Problem {
 // depends on how many are kept, and not on how many are offered.
 pub fn Run.offer_batch(edit self, line: Int, events: [u64]) -> List<Kept> fails Problem {
   claim same as Run.offer_each
+  claim succeeds == (old self).can_take(line, events.size)
+  claim if fails { self == old self }
+  claim if succeeds {
+    @lines[line].current.candidates == old @lines[line].current.candidates + events.size
+  }
 
   @check_room(line, events.size)
   kept_before = @lines[line].current.kept.size

@@ -2,11 +2,37 @@
 
 must be proved
 
-import ./prescale { Problem, Run }
+import ./prescale { Menu, Problem, Run }
 
 // Every run's record can be replayed, and gives back that very run.
 pub fn replay_own_record(run: Run) -> Run fails Problem {
   claim succeeds and result == run
 
   Run.replay(run.menu, run.record())
+}
+
+// The spec's first rule, in its own numbers: k candidates on a fresh line give k / N accepts.
+pub fn accepts_in_first_batch(menu: Menu, line: Size, events: [u64]) -> Int fails Problem {
+  claim if line < menu.lines.size {
+    succeeds and result == events.size / menu.lines[line].prescale
+  }
+
+  var run = Run.new(menu)
+  _ = run.offer_batch(line, events)
+  run.lines[line].current.accepted()
+}
+
+// Whatever was done to a run whose menu bans bypass, it holds no event that a prescale vetoed.
+pub proof fn production_is_never_bypassed(run: Run, line: Size, block: Int) {
+  require not run.menu.allows_bypass, line < run.lines.size
+  claim if run.lines[line].tally(block) is some(tally) { tally.bypassed() == 0 }
+}
+
+// No line keeps more events in a block than it was offered there, and a bypassed one loses none.
+pub proof fn kept_events_add_up(run: Run, line: Size, block: Int) {
+  require line < run.lines.size
+  claim if run.lines[line].tally(block) is some(tally) {
+    tally.kept.size <= tally.candidates
+      and (tally.kept.size == tally.candidates or not run.lines[line].is_bypassed)
+  }
 }
