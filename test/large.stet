@@ -1,0 +1,50 @@
+// Feeds large streams through the package, checks what it keeps, and prints how long each took.
+
+import json
+import prescale { Menu, MenuLine, Prescale, Record, Run }
+
+const batch_size = 1_000_000
+
+data WrongAnswer { what: Text }
+
+fn one_line(prescale: Prescale) -> Menu {
+  Menu.new([MenuLine { name: "jet", prescale }], allows_bypass: true)
+}
+
+// Offers the same million events in each block.
+fn feed(what: Str, menu: Menu, blocks: Int, is_batched: Bool) -> Run {
+  events = List.filled_by(batch_size, i => u64(i))
+  var run = Run.new(menu)
+  start = Clock.monotonic()
+  for _ in 0..blocks {
+    if is_batched {
+      _ = run.offer_batch(0, events)
+    } else {
+      for event in events { _ = run.offer(0, event) }
+    }
+
+    run.next_block()
+  }
+
+  candidates = blocks * batch_size
+  Console.print("{what}: {candidates.with_commas()} candidates in {Clock.monotonic() - start}")
+  accepted = run.lines[0].finished.sum(tally => tally.accepted())
+  if accepted != candidates / menu.lines[0].prescale { fail WrongAnswer { what } }
+  run
+}
+
+fn main() {
+  stepped = feed("one by one, prescale 997", one_line(997), 100, false)
+  batched = feed("batches, prescale 997", one_line(997), 100, true)
+  if batched != stepped { fail WrongAnswer { what: "batches against steps" } }
+
+  _ = feed("a long run, prescale 99,991", one_line(99_991), 100_000, true)
+  _ = feed("batches, prescale 1", one_line(1), 10, true)
+
+  menu = one_line(997).with_bypass(["jet"])
+  calibration = feed("batches, bypassed", menu, 2, true)
+  start = Clock.monotonic()
+  replayed = Run.replay(menu, json.decode_strict<Record>(json.encode(calibration.record())))
+  Console.print("that run's record, through JSON and replayed, in {Clock.monotonic() - start}")
+  if replayed != calibration { fail WrongAnswer { what: "the replay" } }
+}
