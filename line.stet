@@ -147,6 +147,7 @@ internal fn Line.replay(record: LineRecord) -> Line fails ImpossibleTally {
 
   var counter = Counter.new(record.blocks[0].prescale)
   for block, tally in record.blocks {
+    // The blocks so far obey the rules, and the counter stands where they left it.
     invariant obey_rules(record.blocks[..block], record.is_bypassed)
     invariant counter.prescale == record.blocks[max(block - 1, 0)].prescale
     invariant counter.value

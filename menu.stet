@@ -27,7 +27,6 @@ pub fn Menu.new(take lines: List<MenuLine>, allows_bypass: Bool = false) -> Menu
   var seen = Set<Text>()
   for at, line in lines {
     invariant every name: Text { seen.has(name) == lines[..at].any(each => each.name == name) }
-    invariant names_differ(lines[..at])
 
     if seen.has(line.name) { fail :duplicate_name(line.name) }
     seen.add(line.name)

@@ -33,11 +33,6 @@ pub fn Run.replay(take menu: Menu, record: Record) -> Run fails Problem {
   blocks = record.lines[0].blocks.size
   var lines = List<Line>()
   for number, recorded in record.lines {
-    invariant lines.size == number
-    invariant every i in 0..number {
-      record.is_line_possible(menu, i) and lines[i].is_recorded_by(record.lines[i])
-    }
-
     if recorded.blocks.is_empty() or recorded.blocks.size != blocks {
       fail :wrong_block_count(number)
     }

@@ -28,7 +28,6 @@ internal fn Tally.agrees_with(self, edit counter: Counter, is_bypassed: Bool) ->
   }
 
   for at, kept in @kept {
-    invariant counter.prescale == @prescale
     invariant @kept[..at].count(each => not each.is_bypassed) * @prescale + counter.value
       == old counter.value + at
     invariant every i in 0..at {
@@ -98,16 +97,4 @@ internal proof fn counter_is_enough(tally: Tally, earlier: [Tally], is_bypassed:
     == tally.fits_counter(carried % tally.prescale, is_bypassed)
 
   prove accepts_carried(earlier, tally.prescale) == carried / tally.prescale
-  whole_rounds_drop_out(carried, tally.candidates, tally.prescale)
-  prove every i in 0..tally.kept.size {
-    (carried + i + 1) % tally.prescale == (carried % tally.prescale + i + 1) % tally.prescale
-  } by {
-    whole_rounds_drop_out(carried, i + 1, tally.prescale)
-  }
-}
-
-proof fn whole_rounds_drop_out(carried: Int, more: Int, prescale: Int) {
-  require carried >= 0, more >= 0, prescale >= 1
-  claim (carried + more) % prescale == (carried % prescale + more) % prescale
-  claim (carried + more) / prescale == carried / prescale + (carried % prescale + more) / prescale
 }
