@@ -44,6 +44,8 @@ internal fn Line.new(name: Str, prescale: Prescale, is_bypassed: Bool) -> Line {
 
 // Returns what the line saw and kept in a block, or none if that block hasn't begun.
 pub fn Line.tally(self, block: Int) -> read Tally? {
+  claim result == (@finished + [@current]).get(block)
+
   if block == @finished.size { @current } else { @finished.get(block) }
 }
 
