@@ -13,3 +13,10 @@
 4. A change of prescale never takes effect in the middle of a block.
 5. An event that the prescale vetoes is kept only on a bypassed line, and then it's flagged. A production menu that bans bypass never gets such an event.
 6. A rerun of the same run, or a replay of its record, keeps exactly the same events.
+
+## Other rules
+- A menu needs at least one line, and its lines' names have to differ.
+- Event numbers are only labels. They may repeat or come in any order, and each one that's offered counts as a candidate.
+- If prescales are scheduled twice in one block, the later set wins. Scheduling the prescale that a line already has doesn't reset it.
+- Which lines are bypassed is fixed for a whole run.
+- A line counts up to 2^63 - 1 candidates in one block, and refuses more until the next.
