@@ -13,6 +13,9 @@ pub type Menu {
 } where lines.size > 0
   claim @allows_bypass or @bypassed.is_empty()
 
+  // A name stands for one line, so bypassing it can't bypass another.
+  claim names_differ(@lines)
+
 pub Menu is Equal
 
 // Makes a menu with no line bypassed. It bans bypass, unless you allow it here.
@@ -42,7 +45,12 @@ pub restricted fn Menu.with_bypass(self, names: [Text]) -> Menu fails Problem {
 
   claim succeeds
     == (@allows_bypass and every name in names { @lines.any(line => line.name == name) })
-  claim if succeeds { result.lines == @lines and result.bypassed == names }
+  claim if succeeds { result.bypassed == names }
+
+  // All else stays as it was, so a menu whose bypass was cleared can be bypassed again.
+  claim if succeeds {
+    result.lines == @lines and result.allows_bypass == @allows_bypass
+  }
 
   if not @allows_bypass { fail :bypass_banned }
   for name in names { _ = @line_number(name) }

@@ -194,6 +194,17 @@ test "without its flagged events, a calibration run is the production run" {
 
 test "a menu bans bypass unless it allows it" {
   expect two_lines(3, 2).with_bypass(["muon"]) fails :bypass_banned
+  expect two_lines(3, 2).with_bypass([]) fails :bypass_banned
+}
+
+test "a menu's bypass can be replaced, cleared and set again" {
+  muon_only = calibration_menu().with_bypass(["muon"])
+  jet_only = muon_only.with_bypass(["jet"])
+  expect Run.new(jet_only).lines.map(line => line.is_bypassed) == [false, true]
+
+  cleared = jet_only.with_bypass([])
+  expect cleared == calibration_menu()
+  expect cleared.with_bypass(["muon"]) == muon_only
 }
 
 test "a misspelled line isn't left prescaled without a word" {
