@@ -301,3 +301,22 @@ test "a block whose count is full refuses more, until the next block" {
   run.next_block()
   expect run.offer(muon, 2) == :vetoed
 }
+
+fn text_of(problem: Problem) -> Text { "{problem}" }
+
+// Where a refusal has two numbers, they differ, so that one can't stand in for the other.
+test text_of {
+  :no_lines                   => "a run needs at least one trigger line"
+  :duplicate_name("muon")     => "two trigger lines are named muon"
+  :unknown_name("tau")        => "no trigger line is named tau"
+  :unknown_line(-1)           => "there is no trigger line -1"
+  :block_is_full(4)           => "trigger line 4 can't count that many candidates in one block"
+  :wrong_prescale_count(2, 1) => "1 prescale for 2 lines"
+  :wrong_prescale_count(1, 3) => "3 prescales for 1 line"
+  :bypass_banned              => "this menu bans bypassing the prescale veto"
+  :wrong_line_count(2, 1)     => "the record has 1 line, and the menu has 2"
+  :wrong_line_count(1, 3)     => "the record has 3 lines, and the menu has 1"
+  :wrong_block_count(4)       => "the record of line 4 has the wrong number of blocks"
+  :differs_from_menu(4)       => "the record of line 4 differs from the menu in its name, first prescale or bypass"
+  :impossible_tally(4, 7)     => "line 4 can't have kept what the record says in block 7"
+}
