@@ -146,6 +146,7 @@ internal fn Line.replay(record: LineRecord) -> Line fails ImpossibleTally {
   require record.blocks.size > 0
   claim succeeds == obey_rules(record.blocks, record.is_bypassed)
   claim if succeeds { result.is_recorded_by(record) }
+  claim if fails ImpossibleTally { block } { record.first_breaks_rules_in(block) }
 
   var counter = Counter.new(record.blocks[0].prescale)
   for block, tally in record.blocks {
@@ -225,4 +226,11 @@ pub spec fn Line.is_recorded_by(self, record: LineRecord) -> Bool {
     and record.is_bypassed == @is_bypassed
     and record.blocks == @finished + [@current]
     and record.next_prescale == @next_prescale
+}
+
+// This block's tally breaks the rules, and none before it does.
+pub spec fn LineRecord.first_breaks_rules_in(self, block: Int) -> Bool {
+  0 <= block < @blocks.size
+    and obey_rules(@blocks[..block], @is_bypassed)
+    and not @blocks[block].obeys_rules(@blocks[..block], @is_bypassed)
 }

@@ -25,6 +25,11 @@ pub fn Menu.new(take lines: List<MenuLine>, allows_bypass: Bool = false) -> Menu
     result.lines == lines and result.allows_bypass == allows_bypass and result.bypassed.is_empty()
   }
 
+  claim if lines.is_empty() { fails :no_lines }
+  claim if fails and lines.size > 0 {
+    fails :duplicate_name(name) and lines.count(line => line.name == name) >= 2
+  }
+
   if lines.is_empty() { fail :no_lines }
 
   var seen = Set<Text>()
@@ -46,6 +51,10 @@ pub restricted fn Menu.with_bypass(self, names: [Text]) -> Menu fails Problem {
   claim succeeds
     == (@allows_bypass and every name in names { @lines.any(line => line.name == name) })
   claim if succeeds { result.bypassed == names }
+  claim if not @allows_bypass { fails :bypass_banned }
+  claim if fails and @allows_bypass {
+    fails :unknown_name(name) and names.has(name) and not @lines.any(line => line.name == name)
+  }
 
   // All else stays as it was, so a menu whose bypass was cleared can be bypassed again.
   claim if succeeds {
@@ -61,6 +70,7 @@ pub restricted fn Menu.with_bypass(self, names: [Text]) -> Menu fails Problem {
 pub fn Menu.line_number(self, name: Str) -> Size fails Problem {
   claim succeeds == @lines.any(line => line.name == name)
   claim if succeeds { result < @lines.size and @lines[result].name == name }
+  claim if fails { fails :unknown_name(unknown) and unknown == name }
 
   @lines.find_where(line => line.name == name) else fail :unknown_name(name)
 }

@@ -96,6 +96,7 @@ pub fn Run.new(take menu: Menu) -> Run {
 pub fn Run.offer(edit self, line: Int, event: u64) -> Verdict fails Problem {
   claim succeeds == (old self).can_take(line, 1)
   claim if fails { self == old self }
+  claim if fails problem { problem == @refusal_on(line) }
   claim @only_line_changed(old self, line)
 
   // The Nth candidate since the reset is accepted, and the 2Nth, and so on, and no others.
@@ -125,6 +126,7 @@ pub fn Run.offer_batch(edit self, line: Int, events: [u64]) -> List<Kept> fails 
   claim same as Run.offer_each
   claim succeeds == (old self).can_take(line, events.size)
   claim if fails { self == old self }
+  claim if fails problem { problem == @refusal_on(line) }
   claim if succeeds {
     @lines[line].current.candidates == old @lines[line].current.candidates + events.size
   }
@@ -169,6 +171,10 @@ fn Run.check_room(self, line: Int, candidates: Size) fails Problem {
 // that were scheduled earlier in this block.
 pub fn Run.schedule(edit self, prescales: [Prescale]) fails Problem {
   claim fails == (prescales.size != @lines.size)
+  claim if fails {
+    fails :wrong_prescale_count(lines, given) and lines == @lines.size and given == prescales.size
+  }
+
   claim if fails { self == old self }
   claim if succeeds {
     every number, line in @lines { line.is_rescheduled(old @lines[number], prescales[number]) }
@@ -193,6 +199,11 @@ pub fn Run.next_block(edit self) {
 // The line exists, and its count for this block would still fit in an Int.
 pub spec fn Run.can_take(self, line: Int, candidates: Int) -> Bool {
   0 <= line < @lines.size and @lines[line].current.candidates + candidates < 1 << 63
+}
+
+// Why a line couldn't take its candidates.
+pub spec fn Run.refusal_on(self, line: Int) -> Problem {
+  if 0 <= line < @lines.size { :block_is_full(line) } else { :unknown_line(line) }
 }
 
 pub spec fn Run.only_line_changed(self, before: Run, line: Int) -> Bool {

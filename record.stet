@@ -20,6 +20,7 @@ pub fn Run.record(self) -> Record {
 // be replayed under a production menu.
 pub fn Run.replay(take menu: Menu, record: Record) -> Run fails Problem {
   claim succeeds == record.is_possible_under(menu)
+  claim if fails problem { record.has_problem(problem, menu) }
   claim if succeeds {
     result.menu == menu
       and result.lines.size == record.lines.size
@@ -67,4 +68,20 @@ spec fn Record.is_line_possible(self, menu: Menu, number: Int) -> Bool {
     and line.blocks.size == @lines[0].blocks.size
     and menu.describes(number, line.name, line.blocks[0].prescale, line.is_bypassed)
     and obey_rules(line.blocks, line.is_bypassed)
+}
+
+// What a replay's refusal says about the record is true.
+pub spec fn Record.has_problem(self, problem: Problem, menu: Menu) -> Bool {
+  match problem {
+    :wrong_line_count(in_menu, in_record) =>
+      in_menu == menu.lines.size and in_record == @lines.size and in_menu != in_record
+    :wrong_block_count(number) => @lines.get(number) is some(line)
+      and (line.blocks.size == 0 or line.blocks.size != @lines[0].blocks.size)
+    :differs_from_menu(number) => @lines.get(number) is some(line)
+      and line.blocks.size > 0
+      and not menu.describes(number, line.name, line.blocks[0].prescale, line.is_bypassed)
+    :impossible_tally(number, block) =>
+      @lines.get(number) is some(line) and line.first_breaks_rules_in(block)
+    else => false
+  }
 }
