@@ -241,8 +241,18 @@ test "a record's JSON" {
 
 test "JSON with a prescale of 0 or a negative count isn't a record" {
   saved = json.encode(sample_run(calibration_menu()).record())
-  expect json.try_decode<Record>(saved.replace(`"prescale":4`, `"prescale":0`)) is none
-  expect json.try_decode<Record>(saved.replace(`"candidates":4`, `"candidates":-4`)) is none
+  damaged = each(
+    saved.replace(`"prescale":4`, `"prescale":0`),
+    saved.replace(`"next_prescale":4`, `"next_prescale":0`),
+    saved.replace(`"candidates":4`, `"candidates":-4`),
+  )
+
+  expect json.try_decode<Record>(damaged) is none
+  expect json.decode_strict<Record>(damaged) fails
+}
+
+test "any record reads back as README.md says to read it" (record: Record) {
+  expect json.decode_strict<Record>(json.encode(record)) == record
 }
 
 test "a calibration record can't be replayed under a production menu" {

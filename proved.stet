@@ -15,6 +15,15 @@ pub fn replay_own_record(run: Run) -> Run fails Problem {
 // Saving a record loses nothing.
 pub proof fn record_reads_back(record: Record) {
   claim json.try_decode<Record>(json.encode(record)) == record
+  claim json.decode_strict<Record>(json.encode(record)) returns loaded and loaded == record
+}
+
+// Saving a run and loading it again, by the very calls that README.md shows, gives back that run.
+pub fn replay_saved_record(run: Run) -> Run fails Problem | json.Error {
+  claim succeeds and result == run
+
+  saved = json.encode(run.record())
+  Run.replay(run.menu, json.decode_strict<Record>(saved))
 }
 
 // The spec's first rule, in its own numbers: k candidates on a fresh line give k / N accepts.
