@@ -43,6 +43,14 @@ pub proof fn production_is_never_bypassed(run: Run, line: Size, block: Int) {
   claim if run.lines[line].tally(block) is some(tally) { tally.bypassed() == 0 }
 }
 
+// Calibrating some lines lets no vetoed event through on any other.
+pub proof fn only_named_lines_are_bypassed(run: Run, line: Size, block: Int) {
+  require line < run.lines.size, not run.menu.bypassed.has(run.lines[line].name)
+  claim if run.lines[line].tally(block) is some(tally) {
+    every kept in tally.kept { not kept.is_bypassed }
+  }
+}
+
 // No line keeps more events in a block than it was offered there, and a bypassed one loses none.
 pub proof fn kept_events_add_up(run: Run, line: Size, block: Int) {
   require line < run.lines.size

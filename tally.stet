@@ -9,10 +9,20 @@ pub data Kept { event: u64, is_bypassed: Bool = false }
 pub data Tally { prescale: Prescale, candidates: Count = 0, kept: List<Kept> = [] }
 
 // Counts the events that the prescale accepted.
-pub fn Tally.accepted(self) -> Int { @kept.count(each => not each.is_bypassed) }
+pub fn Tally.accepted(self) -> Int {
+  // The rules below are stated with this count, so it has to be right by itself.
+  claim result == @kept.filter(each => not each.is_bypassed).size
+
+  @kept.count(each => not each.is_bypassed)
+}
 
 // Counts the events that were kept only because the veto was bypassed.
-pub fn Tally.bypassed(self) -> Int { @kept.count(each => each.is_bypassed) }
+pub fn Tally.bypassed(self) -> Int {
+  // Each kept event is in one of the two counts.
+  claim result + @accepted() == @kept.size
+
+  @kept.count(each => each.is_bypassed)
+}
 
 // Runs the counter over this block's candidates, and returns whether it keeps what the tally says.
 internal fn Tally.agrees_with(self, edit counter: Counter, is_bypassed: Bool) -> Bool {
