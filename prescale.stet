@@ -127,8 +127,13 @@ pub fn Run.offer_batch(edit self, line: Int, events: [u64]) -> List<Kept> fails 
   claim succeeds == (old self).can_take(line, events.size)
   claim if fails { self == old self }
   claim if fails problem { problem == @refusal_on(line) }
+  claim @only_line_changed(old self, line)
   claim if succeeds {
-    @lines[line].current.candidates == old @lines[line].current.candidates + events.size
+    before = old @lines[line]
+    after = @lines[line]
+    after.is_in_same_block(before)
+      and after.current.candidates == before.current.candidates + events.size
+      and after.current.kept == before.current.kept + result
   }
 
   @check_room(line, events.size)

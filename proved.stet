@@ -3,7 +3,7 @@
 must be proved
 
 import json
-import ./prescale { Menu, Problem, Record, Run }
+import ./prescale { Line, Menu, Prescale, Problem, Record, Run }
 
 // Every run's record can be replayed, and gives back that very run.
 pub fn replay_own_record(run: Run) -> Run fails Problem {
@@ -58,4 +58,65 @@ pub proof fn kept_events_add_up(run: Run, line: Size, block: Int) {
     tally.kept.size <= tally.candidates
       and (tally.kept.size == tally.candidates or not run.lines[line].is_bypassed)
   }
+}
+
+// Anything that a caller can do to a run.
+pub type Call = offer(Int, u64) | batch(Int, List<u64>) | schedule(List<Prescale>) | next_block
+
+// What a caller knows of one line from its own calls and their answers, without looking in the run.
+data Observed { prescale: Prescale, scheduled: Prescale, candidates: Int = 0, accepts: Int = 0 }
+
+// The spec's first and last rules, as a caller sees them. Whatever the calls, and whichever are
+// refused, k candidates since a line's reset have given k / N accepts, where N is the prescale that
+// the block began with. This counts for itself, so it doesn't rest on the package's definitions.
+pub fn any_calls_keep_the_rate(menu: Menu, line: Size, calls: [Call]) -> Bool {
+  require line < menu.lines.size
+  claim result
+
+  first = menu.lines[line].prescale
+  var run = Run.new(menu), seen = Observed { prescale: first, scheduled: first }
+  for call in calls {
+    invariant line < run.lines.size and seen.describes(run.lines[line])
+
+    seen.make_call(edit run, line, call)
+  }
+
+  seen.accepts == seen.candidates / seen.prescale
+}
+
+fn Observed.make_call(edit self, edit run: Run, line: Size, call: Call) {
+  proved require line < run.lines.size and @describes(run.lines[line])
+  claim line < run.lines.size and @describes(run.lines[line])
+
+  match call {
+    :offer(to, event) => {
+      verdict = run.offer(to, event) catch _ { return }
+      if to != line { return }
+      @candidates += 1
+      if verdict == :accepted { @accepts += 1 }
+    }
+    :batch(to, events) => {
+      kept = run.offer_batch(to, events) catch _ { return }
+      if to != line { return }
+      @candidates += events.size
+      @accepts += kept.count(each => not each.is_bypassed)
+    }
+    :schedule(prescales) => {
+      run.schedule(prescales) catch _ { return }
+      @scheduled = prescales[line]
+    }
+    :next_block => {
+      run.next_block()
+      if @scheduled != @prescale {
+        self = Observed { prescale: @scheduled, scheduled: @scheduled }
+      }
+    }
+  }
+}
+
+spec fn Observed.describes(self, line: Line) -> Bool {
+  @prescale == line.current.prescale
+    and @scheduled == line.next_prescale
+    and @candidates == line.candidates_since_reset()
+    and @accepts == line.accepted_since_reset()
 }
