@@ -7,7 +7,7 @@ app=$(mktemp -d)
 trap 'rm -rf "$app"' EXIT
 cd "$app"
 mkdir src
-cp "$package/package.stet" .
+head -n 1 "$package/package.stet" > package.stet
 stet add "$package" physics/prescale > /dev/null 2>&1
 cp package.stet unlimited
 
