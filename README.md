@@ -44,7 +44,7 @@ demo/main.stet is a longer example. Build and run it with `stet build demo/main.
 
 A call that's refused fails with a `Problem`, and changes nothing. A run holds 16 bytes for each kept event, and nothing for a vetoed one.
 
-A replay refuses a record that no run of the menu could have made. It can't tell if an event's number was changed, since the record leaves out the vetoed events. To check that, rerun the stream and compare the two records with `==`.
+A replay refuses a record that no run of the menu could have made. It can't see a change that leaves the record possible, such as another event number, one more vetoed candidate or another waiting prescale. To find those, rerun the stream and compare the two records with `==`.
 
 ## Calibration
 A bypassed line keeps every candidate. Its counter runs as usual, and each event that the prescale would have vetoed has `is_bypassed` set.

@@ -298,6 +298,22 @@ test "a tally that no counter could have made is refused" {
   expect Run.replay(menu, record) fails :impossible_tally(line, block)
 }
 
+type Alteration = event_number | vetoed_count | waiting_prescale
+
+test "a change that leaves a record possible gets past a replay, and a rerun finds it" {
+  menu = two_lines(3, 2)
+  var record = sample_run(menu).record()
+  edit line = record.lines[jet]
+  match each(Alteration.all) {
+    :event_number => line.blocks[0].kept[0].event += 1
+    :vetoed_count => line.blocks[1].candidates += 1
+    :waiting_prescale => line.next_prescale += 1
+  }
+
+  expect Run.replay(menu, record).record() == record
+  expect sample_run(menu).record() != record
+}
+
 test "a block whose count is full refuses more, until the next block" {
   largest = Int.max_value()
   menu = two_lines(largest, 1)
