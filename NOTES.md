@@ -13,10 +13,13 @@
 4. A change of prescale never takes effect in the middle of a block.
 5. An event that the prescale vetoes is kept only on a bypassed line, and then it's flagged. A production menu that bans bypass never gets such an event.
 6. A rerun of the same run, or a replay of its record, keeps exactly the same events.
+7. `with_bypass` is the only way into bypass. So a menu, a run or a line can never be read from JSON or any other format.
+8. A call that's refused changes nothing, and its reason is true.
 
 ## Other rules
 - A menu needs at least one line, and its lines' names have to differ.
 - Event numbers are only labels. They may repeat or come in any order, and each one that's offered counts as a candidate.
 - If prescales are scheduled twice in one block, the later set wins. Scheduling the prescale that a line already has doesn't reset it.
 - Which lines are bypassed is fixed for a whole run.
-- A line counts up to 2^63 - 1 candidates in one block, and refuses more until the next.
+- `with_bypass` replaces a menu's bypassed lines. With no names it clears them, and the menu still allows bypass. A menu that bans bypass refuses even that call.
+- A line counts up to 2^63 - 1 candidates in one block, and refuses more until the next. A batch that doesn't fit is refused whole.

@@ -63,12 +63,24 @@ limits
 ```
 
 ## What's proved
-- After k candidates on a line with prescale N, counted from its last reset and across blocks, exactly k / N (rounded down) have been accepted. They're the Nth, the 2Nth and so on.
+- Whatever calls are made, after k candidates on a line with prescale N, counted from its last reset and across blocks, exactly k / N (rounded down) have been accepted. They're the Nth, the 2Nth and so on.
 - A counter is always at least 0 and less than N.
-- A batch returns the same events, and leaves the same run, as its candidates offered one by one.
+- A batch returns the same events, and leaves the same run, as its candidates offered one by one. The exception is a batch that would take a block's count past 2^63 - 1, which is refused whole.
 - No call but `next_block` changes the prescale that a line is using, and that one applies what was last scheduled.
 - A bypassed line keeps every candidate, and flags just those that its prescale vetoes. No other line keeps a vetoed event, and a menu that bans bypass has no bypassed line.
-- Every run's record reads back from JSON unchanged, and replays to that same run. A replay succeeds exactly when the record fits the menu and its tallies obey these rules.
-- The package doesn't panic, if its arguments are in their types' ranges and memory lasts.
+- `Menu.new` bypasses nothing, and `with_bypass` changes only which lines are bypassed. A run, whether new or replayed, keeps the menu that it was given.
+- Every run's record, saved by `json.encode` and read by `json.decode_strict`, replays to that same run. A replay succeeds exactly when the record fits the menu and its tallies obey these rules.
+- A call that's refused changes nothing. Its `Problem` gives a true reason, with the right name, line, block or counts. If a record has several faults, the proof doesn't say which one is named.
+- A batch takes at most 16 steps for each event that it keeps, and 16 more. `Counter.advance` takes at most one. Stet's steps are roughly turns of a loop, and not time.
+- Every call ends, and none panics, if its arguments are in their types' ranges and memory lasts.
 
-It uses no clock, random numbers or other input, so the same calls always give the same answers. The ban in package.stet is only tested, and so is which `Problem` a refusal gives. Tests also compare whole runs with a plain model, and feed one run 100 billion candidates.
+The proofs assume the claims of Stet's standard library, such as those about JSON. They stop at the package's calls, so they don't cover your stream of candidates, or the file that holds a record.
+
+## What's checked in other ways
+- **By the compiler:** the package uses no clock, random numbers or other input, so the same calls always give the same answers.
+- **At run time:** a prescale is at least 1 and a count at least 0, when they're read from JSON or when your program passes one that it hasn't proved. JSON that breaks this is refused, and such a call panics.
+- **Only by tests:**
+  - `with_bypass` is the only way into bypass, and a program's limits can ban it. Scripts see that programs which call it under the ban, decode a menu or write its fields don't compile. Another fails on any new public declaration that names a `Menu`, a `Run` or a `Line`, until someone has looked at it.
+  - The wording of each refusal, the names in a record's JSON, and the examples above.
+
+Tests also compare whole runs with a plain model, and feed one run 100 billion candidates. Nothing checks how much memory a run takes.
