@@ -76,6 +76,7 @@ pub fn any_calls_keep_the_rate(menu: Menu, line: Size, calls: [Call]) -> Bool {
   first = menu.lines[line].prescale
   var run = Run.new(menu), seen = Observed { prescale: first, scheduled: first }
   for call in calls {
+    // The caller's counts stay in step with the line's own, which obey the rule.
     invariant line < run.lines.size and seen.describes(run.lines[line])
 
     seen.make_call(edit run, line, call)
