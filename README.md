@@ -71,7 +71,6 @@ limits
 - `Menu.new` bypasses nothing, and `with_bypass` changes only which lines are bypassed. A run, whether new or replayed, keeps the menu that it was given.
 - Every run's record, saved by `json.encode` and read by `json.decode_strict`, replays to that same run. A replay succeeds exactly when the record fits the menu and its tallies obey these rules.
 - A call that's refused changes nothing. Its `Problem` gives a true reason, with the right name, line, block or counts. If a record has several faults, the proof doesn't say which one is named.
-- A batch takes at most 16 steps for each event that it keeps, and 16 more. `Counter.advance` takes at most one. Stet's steps are roughly turns of a loop, and not time.
 - Every call ends, and none panics, if its arguments are in their types' ranges and memory lasts.
 
 The proofs assume the claims of Stet's standard library, such as those about JSON. They stop at the package's calls, so they don't cover your stream of candidates, or the file that holds a record.
@@ -81,6 +80,7 @@ The proofs assume the claims of Stet's standard library, such as those about JSO
 - **At run time:** a prescale is at least 1 and a count at least 0, when they're read from JSON or when your program passes one that it hasn't proved. JSON that breaks this is refused, and such a call panics.
 - **Only by tests:**
   - `with_bypass` is the only way into bypass, and a program's limits can ban it. Scripts see that programs which call it under the ban, decode a menu or write its fields don't compile. Another fails on any new public declaration that names a `Menu`, a `Run` or a `Line`, until someone has looked at it.
+  - A batch's time doesn't grow with the candidates that it vetoes. A script feeds one run 100 billion of them, under a time limit.
   - The wording of each refusal, the names in a record's JSON, and the examples above.
 
-Tests also compare whole runs with a plain model, and feed one run 100 billion candidates. Nothing checks how much memory a run takes.
+Tests also compare whole runs with a plain model. Nothing checks how much memory a run takes.

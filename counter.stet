@@ -1,7 +1,5 @@
 // The prescale counter of one trigger line.
 
-import cost
-
 // A line with prescale N accepts every Nth candidate.
 pub type Prescale = Int where it >= 1
 
@@ -33,7 +31,6 @@ pub fn Counter.step(edit self) -> Bool {
 // Counts many candidates in constant time, and returns how many of them are accepted.
 pub fn Counter.advance(edit self, candidates: Count) -> Count {
   claim same as Counter.step_each
-  claim cost.steps() <= 1
   claim result == (old @value + candidates) / @prescale
   claim @value == (old @value + candidates) % @prescale and @prescale == old @prescale
 

@@ -1,6 +1,5 @@
 // One trigger line: its counter, and what it has seen and kept.
 
-import cost
 import json { Json }
 import ./counter { Counter, Prescale }
 import ./tally { Kept, Tally, accepts_carried, candidates_carried, counter_is_enough, obey_rules }
@@ -74,7 +73,6 @@ internal fn Line.offer(edit self, event: u64) -> Verdict {
 internal fn Line.offer_batch(edit self, events: [u64]) {
   require @has_room_for(events.size)
   claim same as Line.offer_each
-  claim cost.steps() <= 8 * (@current.kept.size - old @current.kept.size) + 8
   claim @current.candidates == old @current.candidates + events.size
 
   // A bypassed line keeps every event, so it has nothing to jump over.

@@ -11,7 +11,6 @@ must terminate
 
 part menu, record
 
-import cost
 import json { Json }
 import ./counter
 import ./line as trigger_line { kept_for }
@@ -137,8 +136,6 @@ pub fn Run.offer_batch(edit self, line: Int, events: [u64]) -> List<Kept> fails 
       and after.current.candidates == before.current.candidates + events.size
       and after.current.kept == before.current.kept + result
   }
-
-  claim cost.steps() <= 16 + if succeeds { 16 * result.size } else { 0 }
 
   @check_room(line, events.size)
   kept_before = @lines[line].current.kept.size

@@ -5,7 +5,12 @@ import prescale { Menu, MenuLine, Prescale, Record, Run }
 
 const batch_size = 1_000_000
 
+// Each stream takes well under a second. The long run would take minutes, if a batch's time grew
+// with the candidates that it vetoes.
+const time_limit = 20s
+
 data WrongAnswer { what: Text }
+data TooSlow { what: Text }
 
 fn one_line(prescale: Prescale) -> Menu {
   Menu.new([MenuLine { name: "jet", prescale }], allows_bypass: true)
@@ -24,6 +29,7 @@ fn feed(what: Str, menu: Menu, blocks: Int, is_batched: Bool) -> Run {
     }
 
     run.next_block()
+    if Clock.monotonic() - start > time_limit { fail TooSlow { what } }
   }
 
   candidates = blocks * batch_size
