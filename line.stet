@@ -110,6 +110,9 @@ internal fn Line.offer_batch(edit self, events: [u64]) {
 
   @current.candidates += events.size
   _ = @counter.advance(events.size)
+
+  // The jumps have kept k / N. Without this step, the line's rules take a long search.
+  prove @accepted_since_reset() == @candidates_since_reset() / @current.prescale
 }
 
 // The plain version of offer_batch.
