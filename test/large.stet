@@ -39,6 +39,20 @@ fn feed(what: Str, menu: Menu, blocks: Int, is_batched: Bool) -> Run {
   run
 }
 
+// Offers candidates until the line has accepted enough, as a caller who wants a sample would.
+fn fill_sample(size: Int) {
+  what = "a sample of {size.with_commas()}"
+  var run = Run.new(one_line(10))
+  start = Clock.monotonic()
+  while run.lines[0].current.accepted() < size {
+    _ = run.offer(0, 1)
+    if Clock.monotonic() - start > time_limit { fail TooSlow { what } }
+  }
+
+  Console.print("{what} in {Clock.monotonic() - start}")
+  if run.lines[0].current.candidates != size * 10 { fail WrongAnswer { what } }
+}
+
 fn main() {
   stepped = feed("one by one, prescale 997", one_line(997), 100, false)
   batched = feed("batches, prescale 997", one_line(997), 100, true)
@@ -46,6 +60,7 @@ fn main() {
 
   _ = feed("a long run, prescale 99,991", one_line(99_991), 100_000, true)
   _ = feed("batches, prescale 1", one_line(1), 10, true)
+  fill_sample(500_000)
 
   menu = one_line(997).with_bypass(["jet"])
   calibration = feed("batches, bypassed", menu, 2, true)
