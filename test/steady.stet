@@ -1,0 +1,69 @@
+// Repeats each call that a caller might make for every candidate, on a run that already holds a
+// million kept events in a block, and many blocks. None may take longer for what the run holds.
+
+import prescale { Menu, MenuLine, Run }
+
+const held = 1_000_000
+const blocks = 200_000
+const repeats = 1_000_000
+
+// Each call's repeats take well under a second. They would take minutes, if it went through a
+// block's kept events or a line's blocks.
+const time_limit = 10s
+
+type Call = offer | batch | schedule | next_block | open_counts | finished_counts
+
+// The first block and the open one are large, and those between them are empty.
+fn long_run(bypassed: [Text]) -> Run {
+  menu = Menu.new([MenuLine { name: "jet", prescale: 2 }], allows_bypass: true)
+  events = List.filled_by(2 * held, i => u64(i))
+  var run = Run.new(menu.with_bypass(bypassed))
+  _ = run.offer_batch(0, events)
+  for _ in 0..blocks { run.next_block() }
+  _ = run.offer_batch(0, events)
+  run
+}
+
+data WrongAnswer { block: Int }
+
+fn read_counts(run: Run, block: Int) {
+  tally = run.lines[0].tally(block) else fail WrongAnswer { block }
+  accepted = tally.candidates / 2
+  bypassed = if run.lines[0].is_bypassed { tally.candidates - accepted } else { 0 }
+  if (tally.accepted(), tally.bypassed()) != (accepted, bypassed) { fail WrongAnswer { block } }
+}
+
+// Returns whether the repeats ended in time.
+fn keeps_up(call: Call, edit run: Run) -> Bool {
+  start = Clock.monotonic()
+  for _ in 0..repeats {
+    // The run changes each time, so that the compiler can't reuse an answer.
+    _ = run.offer(0, 1)
+    match call {
+      :offer => _ = run.offer(0, 2)
+      :batch => _ = run.offer_batch(0, [2, 3, 4])
+      :schedule => run.schedule([3])
+      :next_block => run.next_block()
+      :open_counts => read_counts(run, run.block)
+      :finished_counts => read_counts(run, 0)
+    }
+
+    if Clock.monotonic() - start > time_limit { return false }
+  }
+
+  true
+}
+
+fn main() -> u8 {
+  var code: u8 = 0
+  for call in Call.all {
+    for is_bypassed in [false, true] {
+      var run = long_run(if is_bypassed { ["jet"] } else { [] })
+      if keeps_up(call, edit run) { continue }
+      Console.print("too slow: {call}, on a {if is_bypassed { "bypassed" } else { "plain" }} line")
+      code = 1
+    }
+  }
+
+  code
+}
