@@ -37,8 +37,8 @@ demo/main.stet is a longer example. Build and run it with `stet build demo/main.
 | `run.offer_batch(line, events)` | Offers many, and returns those that were kept. Its time grows with the kept events alone. |
 | `run.schedule(prescales)` | Sets every line's prescale for the next block. |
 | `run.next_block()` | Begins the next block. A line whose prescale changes is reset, and the others go on counting. |
-| `run.lines[line].tally(block)` | Gives that block's `prescale`, `candidates` and `kept` events, and the counts `accepted()` and `bypassed()`. |
-| `run.record()` | Returns the accept record: every tally so far, as plain data that can be saved as JSON. |
+| `run.lines[line].tally(block)` | Gives that block's `prescale`, `candidates` and `kept` events, and the counts `accepted()` and `bypassed()`, which take constant time. |
+| `run.record()` | Returns the accept record: every tally so far, which can be saved as JSON. To load one from a format of your own, make its tallies with `Tally.new`. |
 | `Run.replay(menu, record)` | Runs fresh counters over the record, and returns the run, which can go on. |
 | `Counter.new(prescale)` | Makes a counter by itself, for rates alone. `advance(k)` says in constant time how many of k candidates it accepts. |
 
@@ -80,7 +80,7 @@ The proofs assume the claims of Stet's standard library, such as those about JSO
 - **At run time:** a prescale is at least 1 and a count at least 0, when they're read from JSON or when your program passes one that it hasn't proved. JSON that breaks this is refused, and such a call panics.
 - **Only by tests:**
   - `with_bypass` is the only way into bypass, and a program's limits can ban it. Scripts see that programs which call it under the ban, decode a menu or write its fields don't compile. Another fails on any new public declaration that names a `Menu`, a `Run` or a `Line`, until someone has looked at it.
-  - A batch's time doesn't grow with the candidates that it vetoes. A script feeds one run 100 billion of them, under a time limit.
+  - A batch's time doesn't grow with the candidates that it vetoes. A script feeds one run 100 billion of them, under a time limit. Another sees that offering, scheduling, beginning a block and reading a count don't slow down as a run grows.
   - The wording of each refusal, the names in a record's JSON, and the examples above.
 
 Tests also compare whole runs with a plain model. Nothing checks how much memory a run takes.

@@ -37,7 +37,7 @@ internal fn Line.new(name: Str, prescale: Prescale, is_bypassed: Bool) -> Line {
     is_bypassed,
     counter: Counter.new(prescale),
     finished: [],
-    current: Tally { prescale },
+    current: Tally.new(prescale),
     next_prescale: prescale,
   }
 }
@@ -65,7 +65,7 @@ internal fn Line.offer(edit self, event: u64) -> Verdict {
   @current.candidates += 1
   is_accepted = @counter.step()
   if not is_accepted and not @is_bypassed { return :vetoed }
-  @current.kept.push(Kept { event, is_bypassed: not is_accepted })
+  @current.keep(Kept { event, is_bypassed: not is_accepted })
   if is_accepted { :accepted } else { :bypassed }
 }
 
@@ -99,7 +99,7 @@ internal fn Line.offer_batch(edit self, events: [u64]) {
     }
 
     at += until_accept
-    @current.kept.push(Kept { event: events[at - 1] })
+    @current.keep(Kept { event: events[at - 1] })
     until_accept = @counter.prescale
   }
 
@@ -131,7 +131,7 @@ internal fn Line.next_block(edit self) {
   claim @follows(old self)
 
   if @next_prescale != @counter.prescale { @counter = Counter.new(@next_prescale) }
-  @finished.push(replace(edit @current, Tally { prescale: @next_prescale }))
+  @finished.push(replace(edit @current, Tally.new(@next_prescale)))
 }
 
 internal fn Line.record(self) -> LineRecord {

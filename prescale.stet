@@ -152,6 +152,11 @@ pub fn Run.offer_batch(edit self, line: Int, events: [u64]) -> List<Kept> fails 
   }
 
   @lines[line].offer_batch(events)
+
+  // So the two end alike. Without these steps, the search takes about twice as long.
+  prove @lines[line] == Run.offer_each.after(events.size).self.lines[line]
+  prove @lines == Run.offer_each.after(events.size).self.lines
+
   copy @lines[line].current.kept[kept_before..]
 }
 

@@ -109,8 +109,8 @@ test "each block has its own tally, even if it was empty" {
 
   line = run.lines[jet]
   expect run.block == 1
-  expect line.tally(0) == Tally { prescale: 3 }
-  expect line.tally(1) == Tally { prescale: 3, candidates: 4, kept: [Kept { event: 3 }] }
+  expect line.tally(0) == Tally.new(3)
+  expect line.tally(1) == Tally.new(3, 4, [Kept { event: 3 }])
   expect line.tally(2) is none and line.tally(-1) is none
 }
 
@@ -288,13 +288,15 @@ test "a tally that no counter could have made is refused" {
   line = each(muon, jet)
   block = each(0, 1)
   edit tally = record.lines[line].blocks[block]
+  var kept = copy tally.kept
   match each(Damage.all) {
-    :lost_event => _ = tally.kept.pop()
-    :extra_event => tally.kept.push(Kept { event: 99 })
-    :flipped_flag => tally.kept[0].is_bypassed = not tally.kept[0].is_bypassed
+    :lost_event => _ = kept.pop()
+    :extra_event => kept.push(Kept { event: 99 })
+    :flipped_flag => kept[0].is_bypassed = not kept[0].is_bypassed
     :more_candidates => tally.candidates += tally.prescale
   }
 
+  tally = Tally.new(tally.prescale, tally.candidates, kept)
   expect Run.replay(menu, record) fails :impossible_tally(line, block)
 }
 
@@ -305,7 +307,7 @@ test "a change that leaves a record possible gets past a replay, and a rerun fin
   var record = sample_run(menu).record()
   edit line = record.lines[jet]
   match each(Alteration.all) {
-    :event_number => line.blocks[0].kept[0].event += 1
+    :event_number => line.blocks[0] = Tally.new(2, 5, [Kept { event: 3 }, Kept { event: 4 }])
     :vetoed_count => line.blocks[1].candidates += 1
     :waiting_prescale => line.next_prescale += 1
   }

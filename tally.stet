@@ -6,22 +6,58 @@ import ./counter { Count, Counter, Prescale }
 pub data Kept { event: u64, is_bypassed: Bool = false }
 
 // What one line saw and kept in one luminosity block.
-pub data Tally { prescale: Prescale, candidates: Count = 0, kept: List<Kept> = [] }
+pub type Tally {
+  pub prescale: Prescale,
+  pub candidates: Count,
+  pub readonly kept: List<Kept>,
+  accepts: Count,  // A running count, since a caller may ask for it after every candidate.
+}
+  claim @accepts == @kept.count(each => not each.is_bypassed)
+
+pub Tally is Equal
+
+// A run makes its own tallies. This is for a record that you've saved in a format of your own.
+pub fn Tally.new(prescale: Prescale, candidates: Count = 0, take kept: List<Kept> = []) -> Tally {
+  claim result.prescale == prescale and result.candidates == candidates and result.kept == kept
+
+  accepts = kept.count(each => not each.is_bypassed)
+  Tally { prescale, candidates, kept, accepts }
+}
+
+// A tally as it's saved. The running count is left out, so a file can't contradict its own events.
+pub data SavedTally { prescale: Prescale, candidates: Count = 0, kept: List<Kept> = [] }
+
+pub Tally is StandIn {
+  fn stand_in(self) -> SavedTally {
+    SavedTally { prescale: @prescale, candidates: @candidates, kept: @kept }
+  }
+
+  fn from_stand_in(take saved: SavedTally) -> Tally? {
+    Tally.new(saved.prescale, saved.candidates, saved.kept)
+  }
+}
+
+internal fn Tally.keep(edit self, kept: Kept) {
+  @kept.push(kept)
+  if not kept.is_bypassed { @accepts += 1 }
+}
 
 // Counts the events that the prescale accepted.
 pub fn Tally.accepted(self) -> Int {
   // The rules below are stated with this count, so it has to be right by itself.
   claim result == @kept.filter(each => not each.is_bypassed).size
 
-  @kept.count(each => not each.is_bypassed)
+  @accepts
 }
 
 // Counts the events that were kept only because the veto was bypassed.
 pub fn Tally.bypassed(self) -> Int {
+  claim result == @kept.count(each => each.is_bypassed)
+
   // Each kept event is in one of the two counts.
   claim result + @accepted() == @kept.size
 
-  @kept.count(each => each.is_bypassed)
+  @kept.size - @accepts
 }
 
 // Runs the counter over this block's candidates, and returns whether it keeps what the tally says.

@@ -58,3 +58,6 @@ refused private-field 'counter.prescale = 5'
 refused private-field '_ = line.counter.step()'
 refused private-field 'run.lines[0] = line'
 refused private-field 'run.block += 1'
+
+# Nor can it change a tally's events behind its running count.
+refused private-field 'var tally = copy line.current; tally.kept.clear()'
