@@ -251,6 +251,13 @@ test "JSON with a prescale of 0 or a negative count isn't a record" {
   expect json.decode_strict<Record>(damaged) fails
 }
 
+test "JSON that has lost a block's count of candidates isn't a record" {
+  var run = Run.new(two_lines(5, 1))
+  _ = run.offer_batch(muon, [1, 2, 3])
+  damaged = json.encode(run.record()).replace(`"candidates":3,`, "")
+  expect json.decode_strict<Record>(damaged) fails json.Error { cause: :missing, .. }
+}
+
 test "any record reads back as README.md says to read it" (record: Record) {
   expect json.decode_strict<Record>(json.encode(record)) == record
 }
