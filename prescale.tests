@@ -258,6 +258,21 @@ test "JSON that has lost a block's count of candidates isn't a record" {
   expect json.decode_strict<Record>(damaged) fails json.Error { cause: :missing, .. }
 }
 
+test "no field of a record is ever guessed" (drawn: Record) {
+  // With plain names for the lines, each `":` in the JSON ends the name of a field.
+  var record = copy drawn
+  for edit line in record.lines { line.name = "muon" }
+
+  saved = json.encode(record)
+  for at in 0..saved.size {
+    if not saved[at..].starts_with(`":`) { continue }
+
+    // This reader skips a name that it doesn't know, so to misspell a field is to lose it.
+    damaged = saved[..at] + "x" + saved[at..]
+    expect json.decode<Record>(damaged) fails json.Error { cause: :missing, .. }
+  }
+}
+
 test "any record reads back as README.md says to read it" (record: Record) {
   expect json.decode_strict<Record>(json.encode(record)) == record
 }
