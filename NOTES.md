@@ -22,4 +22,5 @@
 - If prescales are scheduled twice in one block, the later set wins. Scheduling the prescale that a line already has doesn't reset it.
 - Which lines are bypassed is fixed for a whole run.
 - `with_bypass` replaces a menu's bypassed lines. With no names it clears them, and the menu still allows bypass. A menu that bans bypass refuses even that call.
+- A record's JSON needs every field. One that's missing is refused, and never taken for 0, false or empty.
 - A line counts up to 2^63 - 1 candidates in one block, and refuses more until the next. A batch that doesn't fit is refused whole.

@@ -99,7 +99,7 @@ internal fn Line.offer_batch(edit self, events: [u64]) {
     }
 
     at += until_accept
-    @current.keep(Kept { event: events[at - 1] })
+    @current.keep(Kept { event: events[at - 1], is_bypassed: false })
     until_accept = @counter.prescale
   }
 

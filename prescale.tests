@@ -10,6 +10,8 @@ fn two_lines(muon_prescale: Prescale, jet_prescale: Prescale) -> Menu {
 
 fn events_of(kept: [Kept]) -> List<u64> { kept.map(each => each.event) }
 
+fn accept(event: u64) -> Kept { Kept { event, is_bypassed: false } }
+
 test "each line accepts every Nth of its own candidates" {
   var run = Run.new(two_lines(2, 3))
   for event in u64(1)..=12 {
@@ -110,7 +112,7 @@ test "each block has its own tally, even if it was empty" {
   line = run.lines[jet]
   expect run.block == 1
   expect line.tally(0) == Tally.new(3)
-  expect line.tally(1) == Tally.new(3, 4, [Kept { event: 3 }])
+  expect line.tally(1) == Tally.new(3, 4, [accept(3)])
   expect line.tally(2) is none and line.tally(-1) is none
 }
 
@@ -174,7 +176,7 @@ test "a bypassed line keeps everything, and flags what its prescale vetoes" {
 test "bypassing one line leaves the others prescaled" {
   var run = Run.new(calibration_menu().with_bypass(["muon"]))
   expect run.offer(jet, 1) == :vetoed
-  expect run.offer_batch(jet, [2, 3, 4]) == [Kept { event: 2 }, Kept { event: 4 }]
+  expect run.offer_batch(jet, [2, 3, 4]) == [accept(2), accept(4)]
 }
 
 test "without its flagged events, a calibration run is the production run" {
@@ -313,7 +315,7 @@ test "a tally that no counter could have made is refused" {
   var kept = copy tally.kept
   match each(Damage.all) {
     :lost_event => _ = kept.pop()
-    :extra_event => kept.push(Kept { event: 99 })
+    :extra_event => kept.push(accept(99))
     :flipped_flag => kept[0].is_bypassed = not kept[0].is_bypassed
     :more_candidates => tally.candidates += tally.prescale
   }
@@ -329,7 +331,7 @@ test "a change that leaves a record possible gets past a replay, and a rerun fin
   var record = sample_run(menu).record()
   edit line = record.lines[jet]
   match each(Alteration.all) {
-    :event_number => line.blocks[0] = Tally.new(2, 5, [Kept { event: 3 }, Kept { event: 4 }])
+    :event_number => line.blocks[0] = Tally.new(2, 5, [accept(3), accept(4)])
     :vetoed_count => line.blocks[1].candidates += 1
     :waiting_prescale => line.next_prescale += 1
   }

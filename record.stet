@@ -3,6 +3,9 @@
 part of prescale
 
 // All that a run has counted and kept. Two runs kept the same events if their records are equal.
+//
+// No field that's saved has a default, here or further in. A reader would use it in place of a lost
+// count or flag, and a replay can't always tell.
 pub data Record { lines: List<LineRecord> }
 
 pub Record is Json

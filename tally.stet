@@ -3,7 +3,7 @@
 import ./counter { Count, Counter, Prescale }
 
 // An event that a line kept. Its number is the caller's, and is never looked at.
-pub data Kept { event: u64, is_bypassed: Bool = false }
+pub data Kept { event: u64, is_bypassed: Bool }
 
 // What one line saw and kept in one luminosity block.
 pub type Tally {
@@ -25,7 +25,7 @@ pub fn Tally.new(prescale: Prescale, candidates: Count = 0, take kept: List<Kept
 }
 
 // A tally as it's saved. The running count is left out, so a file can't contradict its own events.
-pub data SavedTally { prescale: Prescale, candidates: Count = 0, kept: List<Kept> = [] }
+pub data SavedTally { prescale: Prescale, candidates: Count, kept: List<Kept> }
 
 pub Tally is StandIn {
   fn stand_in(self) -> SavedTally {
