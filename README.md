@@ -36,7 +36,7 @@ demo/main.stet is a longer example. Build and run it with `stet build demo/main.
 | `run.offer(line, event)` | Offers one candidate, and returns `:accepted`, `:vetoed` or `:bypassed`. |
 | `run.offer_batch(line, events)` | Offers many, and returns those that were kept. Its time grows with the kept events alone. |
 | `run.schedule(prescales)` | Sets every line's prescale for the next block. |
-| `run.next_block()` | Begins the next block. A line whose prescale changes is reset, and the others go on counting. |
+| `run.next_block()` | Begins the next block. A line whose prescale changes is reset, and the others go on counting. So a line whose prescale always changes before its Nth candidate accepts nothing. |
 | `run.lines[line].tally(block)` | Gives that block's `prescale`, `candidates` and `kept` events, and the counts `accepted()` and `bypassed()`, which take constant time. |
 | `run.record()` | Returns the accept record: every tally so far, which can be saved as JSON. To load one from a format of your own, make its tallies with `Tally.new`. |
 | `Run.replay(menu, record)` | Runs fresh counters over the record, and returns the run, which can go on. |
@@ -44,7 +44,7 @@ demo/main.stet is a longer example. Build and run it with `stet build demo/main.
 
 A call that's refused fails with a `Problem`, and changes nothing. A run holds 16 bytes for each kept event, and nothing for a vetoed one.
 
-A replay refuses a record that no run of the menu could have made. It can't see a change that leaves the record possible, such as another event number, one more vetoed candidate or another waiting prescale. To find those, rerun the stream and compare the two records with `==`.
+A replay refuses a record that no run of the menu could have made. It can't see a change that leaves the record possible, such as another event number, one more vetoed candidate, another waiting prescale or the loss of every line's last blocks. To find those, rerun the stream and compare the two records with `==`.
 
 ## Calibration
 A bypassed line keeps every candidate. Its counter runs as usual, and each event that the prescale would have vetoed has `is_bypassed` set.

@@ -87,6 +87,15 @@ test "a rare line accepts in the end, though no block has N candidates" {
   }
 }
 
+test "a rare line never accepts, if its prescale changes before each Nth candidate" {
+  var run = Run.new(two_lines(5, 1))
+  for prescale in [6, 5, 6, 5] {
+    expect run.offer_batch(muon, [1, 2, 3, 4]).is_empty()
+    run.schedule([prescale, 1])
+    run.next_block()
+  }
+}
+
 test "the last set that's scheduled wins, and stays for later blocks" {
   var run = Run.new(two_lines(3, 3))
   offer_range(edit run, muon, 1, 2)
@@ -324,16 +333,16 @@ test "a tally that no counter could have made is refused" {
   expect Run.replay(menu, record) fails :impossible_tally(line, block)
 }
 
-type Alteration = event_number | vetoed_count | waiting_prescale
+type Alteration = event_number | vetoed_count | waiting_prescale | last_block
 
 test "a change that leaves a record possible gets past a replay, and a rerun finds it" {
   menu = two_lines(3, 2)
   var record = sample_run(menu).record()
-  edit line = record.lines[jet]
   match each(Alteration.all) {
-    :event_number => line.blocks[0] = Tally.new(2, 5, [accept(3), accept(4)])
-    :vetoed_count => line.blocks[1].candidates += 1
-    :waiting_prescale => line.next_prescale += 1
+    :event_number => record.lines[jet].blocks[0] = Tally.new(2, 5, [accept(3), accept(4)])
+    :vetoed_count => record.lines[jet].blocks[1].candidates += 1
+    :waiting_prescale => record.lines[jet].next_prescale += 1
+    :last_block => for edit line in record.lines { _ = line.blocks.pop() }
   }
 
   expect Run.replay(menu, record).record() == record
