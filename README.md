@@ -42,7 +42,7 @@ demo/main.stet is a longer example. Build and run it with `stet build demo/main.
 | `Run.replay(menu, record)` | Runs fresh counters over the record, and returns the run, which can go on. |
 | `Counter.new(prescale)` | Makes a counter by itself, for rates alone. `advance(k)` says in constant time how many of k candidates it accepts. |
 
-A call that's refused fails with a `Problem`, and changes nothing. A run holds 16 bytes for each kept event, and nothing for a vetoed one.
+A call that's refused fails with a `Problem`, and changes nothing. A run holds about 9 bytes for each kept event, and nothing for a vetoed one. Each line also takes about 100 bytes a block, even an empty one, so 1,000 lines over 3,000 blocks need some 300 MB.
 
 A replay refuses a record that no run of the menu could have made. It can't see a change that leaves the record possible, such as another event number, one more vetoed candidate, another waiting prescale or the loss of every line's last blocks. To find those, rerun the stream and compare the two records with `==`.
 
@@ -66,10 +66,11 @@ limits
 - Whatever calls are made, after k candidates on a line with prescale N, counted from its last reset and across blocks, exactly k / N (rounded down) have been accepted. They're the Nth, the 2Nth and so on.
 - A counter is always at least 0 and less than N.
 - A batch returns the same events, and leaves the same run, as its candidates offered one by one. The exception is a batch that would take a block's count past 2^63 - 1, which is refused whole.
+- A tally's `accepted()` and `bypassed()` are the numbers of its unflagged and flagged events.
 - No call but `next_block` changes the prescale that a line is using, and that one applies what was last scheduled.
 - A bypassed line keeps every candidate, and flags just those that its prescale vetoes. No other line keeps a vetoed event, and a menu that bans bypass has no bypassed line.
 - `Menu.new` bypasses nothing, and `with_bypass` changes only which lines are bypassed. A run, whether new or replayed, keeps the menu that it was given.
-- Every run's record, saved by `json.encode` and read by `json.decode_strict`, replays to that same run. A replay succeeds exactly when the record fits the menu and its tallies obey these rules.
+- Every run's record, saved by `json.encode` and read by `json.decode_strict`, replays under its menu to that same run. A replay succeeds exactly when the record fits the menu and its tallies obey these rules.
 - A call that's refused changes nothing. Its `Problem` gives a true reason, with the right name, line, block or counts. If a record has several faults, the proof doesn't say which one is named.
 - Every call ends, and none panics, if its arguments are in their types' ranges and memory lasts.
 
@@ -80,7 +81,9 @@ The proofs assume the claims of Stet's standard library, such as those about JSO
 - **At run time:** a prescale is at least 1 and a count at least 0, when they're read from JSON or when your program passes one that it hasn't proved. JSON that breaks this is refused, and such a call panics.
 - **Only by tests:**
   - `with_bypass` is the only way into bypass, and a program's limits can ban it. Scripts see that programs which call it under the ban, decode a menu or write its fields don't compile. Another fails on any new public declaration that names a `Menu`, a `Run` or a `Line`, until someone has looked at it.
+  - A menu bans bypass by default.
   - A batch's time doesn't grow with the candidates that it vetoes. A script feeds one run 100 billion of them, under a time limit. Another sees that offering, scheduling, beginning a block and reading a count don't slow down as a run grows.
+  - JSON that's missing a field of the record is refused.
   - The wording of each refusal, the names in a record's JSON, and the examples above.
 
-Tests also compare whole runs with a plain model. Nothing checks how much memory a run takes.
+Tests also compare whole runs with a plain model. The figures for memory were measured by hand, and nothing checks them.
