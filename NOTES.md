@@ -1,11 +1,7 @@
 # Notes
 
 ## Open questions about the spec
-- **When is a line reset?** The spec counts "from that line's last reset" and doesn't say when one happens. Here a line is reset when the run starts, and at a block boundary where its own prescale changes. Otherwise its counter carries over, since a reset at every boundary would make a rare line with a high prescale accept nothing at all. That still happens if its prescale keeps changing: at 900 candidates a block, with prescales of 1000 and 1001 in turn, none of 90,000 is accepted. Carrying the count over a change would cure that, but k / N would no longer be exact after one.
-- **Which events on a bypassed line are flagged?** Here, those that the prescale would have vetoed. The counter keeps running, and every Nth candidate is an ordinary accept, so dropping the flagged events leaves exactly what a production run keeps. The other reading would flag every event on the line.
-- **Is there a prescale of 0?** Some experiments use it to switch a line off, but the spec divides by N. Here a prescale is at least 1, so a line can't be switched off, and a program that passes a 0 without `Prescale.of` panics.
-- **What does a replay start from?** Here, the accept record alone. It holds the kept events and the number of candidates, and not the vetoed events, so its size doesn't depend on how many are vetoed.
-- **Should a replay notice any damage to a record?** Here it only refuses a record that no run could have made. One with a changed event number, or with every line's last blocks lost, replays without a word. A checksum in the record would catch that, and would change its format.
+None.
 
 ## Rules that must always hold
 1. After k candidates on a line with prescale N, counted from its last reset, exactly k / N (rounded down) have been accepted: the Nth, the 2Nth, and so on.
@@ -16,13 +12,28 @@
 6. A rerun of the same run, or a replay of its record, keeps exactly the same events.
 7. `with_bypass` is the only way into bypass. So a menu, a run or a line can never be read from JSON or any other format.
 8. A call that's refused changes nothing, and its reason is true.
+9. A whole event counts once for the menu, and is accepted exactly when at least one of its lines accepts it.
+10. A whole event leaves every line just as offering it to those lines singly would.
+11. Bypass never changes an accepted count, a unique count or an overlap.
 
 ## Other rules
+- A line is reset when the run starts, and at a block boundary where its own prescale changes. Otherwise its counter carries over.
+- On a bypassed line, only the events that the prescale would have vetoed are flagged. Every Nth candidate is an ordinary accept.
+- There's no prescale of 0, so a line can't be switched off. A program that passes a 0 without `Prescale.of` panics.
+- A replay starts from the record alone, and needs no stream. A record has no checksum, so a replay only refuses one that no run could have made.
 - A menu needs at least one line, and its lines' names have to differ.
-- Event numbers are only labels. They may repeat or come in any order, and each one that's offered counts as a candidate.
+- Event numbers are only labels. They may repeat or come in any order, and each one that's offered counts as a candidate. A whole event that's offered twice is two events.
 - If prescales are scheduled twice in one block, the later set wins. Scheduling the prescale that a line already has doesn't reset it.
 - Which lines are bypassed is fixed for a whole run.
 - `with_bypass` replaces a menu's bypassed lines. With no names it clears them, and the menu still allows bypass. A menu that bans bypass refuses even that call.
 - Two runs are equal only if their menus are, down to `allows_bypass` and the order of the names given to `with_bypass`. Their records can be equal even so.
-- A record's JSON needs every field. One that's missing is refused, and never taken for 0, false or empty.
+- A record's JSON needs every field. One that's missing is refused, and never taken for 0, false or empty. A record from before whole events has neither `version` nor `event_tallies`, and loads as a run with no whole events. One that has just one of the two is refused.
+- A record's whole events have to be in their lines' tallies, in the same block and order, and with the same flags. Whatever else a tally holds is taken to have been offered singly.
 - A line counts up to 2^63 - 1 candidates in one block, and refuses more until the next. A batch that doesn't fit is refused whole.
+- A whole event is refused if it names an unknown line, names a line twice, or would take a line's candidates or the block's whole events past 2^63 - 1. If several lines are at fault, the reason names the lowest-numbered, and a line's fault comes before the block's.
+- A batch of whole events is refused whole, with the reason of the first event that would be refused one by one.
+- A whole event that fires no line is vetoed, and counts as offered.
+- Offers to a single line aren't whole events. They're in a report's candidates, accepts and bypassed events for that line, and never in the menu's counts, a unique count or an overlap.
+- A range of blocks includes both its ends, and may include the open block. One that runs backward is refused for that, even if it also has a block that hasn't begun. An overlap's range is checked before its lines.
+- A report is refused if any of its sums is past 2^63 - 1. An overlap for the same range can still be had.
+- A whole event's time depends on the lines that it fired, and not on the size of the menu or the run. A vetoed one takes no memory.
