@@ -9,16 +9,19 @@ must be proved
 must not panic
 must terminate
 
-part menu, record
+part events, menu, record
 
 import json { Json }
 import ./counter
+import ./decision
 import ./line as trigger_line { kept_for }
 import ./tally { obey_rules }
 
 pub type Count = counter.Count
 pub type Counter = counter.Counter
 pub type Prescale = counter.Prescale
+pub type Decision = decision.Decision
+pub type Keeper = decision.Keeper
 pub type Kept = tally.Kept
 pub type Line = trigger_line.Line
 pub type LineRecord = trigger_line.LineRecord
@@ -38,6 +41,7 @@ pub type Problem =
   | wrong_block_count(Int)
   | differs_from_menu(Int)
   | impossible_tally(line: Int, block: Int)
+  | repeated_line(Int)
 
 pub Problem is Shown {
   fn text(self) -> Text {
@@ -57,6 +61,7 @@ pub Problem is Shown {
         "the record of line {line} differs from the menu in its name, first prescale or bypass"
       :impossible_tally(line, block) =>
         "line {line} can't have kept what the record says in block {block}"
+      :repeated_line(line) => "an event names trigger line {line} twice"
     }
   }
 }

@@ -380,4 +380,5 @@ test text_of {
   :wrong_block_count(4)       => "the record of line 4 has the wrong number of blocks"
   :differs_from_menu(4)       => "the record of line 4 differs from the menu in its name, first prescale or bypass"
   :impossible_tally(4, 7)     => "line 4 can't have kept what the record says in block 7"
+  :repeated_line(4)           => "an event names trigger line 4 twice"
 }

@@ -23,6 +23,7 @@ pub fn Run.offer(edit self, line: Int, event: u64) -> Verdict fails Problem
 pub fn Run.offer_batch(edit self, line: Int, events: [u64]) -> List<Kept> fails Problem
 pub fn Run.schedule(edit self, prescales: [Prescale]) fails Problem
 pub fn Run.next_block(edit self)
+pub fn Run.offer_event(edit self, event: u64, fired: [Int]) -> Decision fails Problem
 pub type Menu {
 pub Menu is Equal
 pub fn Menu.new(take lines: List<MenuLine>, allows_bypass: Bool = false) -> Menu fails Problem

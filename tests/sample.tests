@@ -1,0 +1,41 @@
+// The menu and the events that the tests of whole events share.
+
+import prescale { Decision, Keeper, Menu, MenuLine, Prescale, Run }
+
+pub const mu = 0
+pub const jet = 1
+pub const met = 2
+
+pub fn three_lines(prescales: [Prescale] = [2, 3, 1], bypassed: [Text] = []) -> Menu {
+  lines = [
+    MenuLine { name: "mu", prescale: prescales[mu] },
+    MenuLine { name: "jet", prescale: prescales[jet] },
+    MenuLine { name: "met", prescale: prescales[met] },
+  ]
+
+  Menu.new(copy lines[..], allows_bypass: true).with_bypass(bypassed)
+}
+
+// Offers events 1 to 6, one by one.
+pub fn offer_six(edit run: Run) -> List<Decision> {
+  [
+    run.offer_event(1, [mu, jet]),
+    run.offer_event(2, [jet, mu]),
+    run.offer_event(3, [jet, met]),
+    run.offer_event(4, []),
+    run.offer_event(5, [mu]),
+    run.offer_event(6, [met, mu, jet]),
+  ]
+}
+
+pub fn accepted_by(line: Int) -> Keeper { Keeper { line, is_bypassed: false } }
+
+pub fn flagged_by(line: Int) -> Keeper { Keeper { line, is_bypassed: true } }
+
+// A run in which mu can count just that many more candidates in this block.
+pub fn run_with_room_on_mu(room: Size) -> Run {
+  menu = three_lines([Int.max_value(), 3, 1])
+  var record = Run.new(menu).record()
+  record.lines[mu].blocks[0].candidates = Int.max_value() - room
+  Run.replay(menu, record)
+}
