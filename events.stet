@@ -16,8 +16,13 @@ pub fn Run.offer_event(edit self, event: u64, fired: [Int]) -> Decision fails Pr
     }
   }
 
-  Decision { event, kept_by }
+  answer = Decision { event, kept_by }
+  @event_tallies[@block].add(answer)
+  answer
 }
+
+// Returns the whole events that a block saw and kept, or none if that block hasn't begun.
+pub fn Run.event_tally(self, block: Int) -> read EventTally? { @event_tallies.get(block) }
 
 // The lines are sorted, so one that's named twice is next to itself.
 fn Run.check_event(self, lines: [Int]) fails Problem {
@@ -25,4 +30,6 @@ fn Run.check_event(self, lines: [Int]) fails Problem {
     @check_room(line, 1)
     if at > 0 and lines[at - 1] == line { fail :repeated_line(line) }
   }
+
+  if @event_tallies[@block].offered == Int.max_value() { fail :too_many_events }
 }

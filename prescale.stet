@@ -14,6 +14,7 @@ part events, menu, record
 import json { Json }
 import ./counter
 import ./decision
+import ./event_tally
 import ./line as trigger_line { kept_for }
 import ./tally { obey_rules }
 
@@ -21,6 +22,7 @@ pub type Count = counter.Count
 pub type Counter = counter.Counter
 pub type Prescale = counter.Prescale
 pub type Decision = decision.Decision
+pub type EventTally = event_tally.EventTally
 pub type Keeper = decision.Keeper
 pub type Kept = tally.Kept
 pub type Line = trigger_line.Line
@@ -42,6 +44,8 @@ pub type Problem =
   | differs_from_menu(Int)
   | impossible_tally(line: Int, block: Int)
   | repeated_line(Int)
+  | too_many_events
+  | wrong_event_tally_count(blocks: Size, tallies: Size)
 
 pub Problem is Shown {
   fn text(self) -> Text {
@@ -62,18 +66,27 @@ pub Problem is Shown {
       :impossible_tally(line, block) =>
         "line {line} can't have kept what the record says in block {block}"
       :repeated_line(line) => "an event names trigger line {line} twice"
+      :too_many_events => "the menu can't count that many whole events in one block"
+      :wrong_event_tally_count(blocks, tallies) =>
+        "the record has whole events for {tallies.with_noun("block", "blocks")}, and not {blocks}"
     }
   }
 }
 
 // `block` is the number of the current luminosity block, from 0.
-pub type Run { pub readonly menu: Menu, pub readonly lines: List<Line>, pub readonly block: Size }
+pub type Run {
+  pub readonly menu: Menu,
+  pub readonly lines: List<Line>,
+  pub readonly block: Size,
+  pub readonly event_tallies: List<EventTally>,  // One for each block, including the open one.
+}
   claim @lines.size == @menu.lines.size
   claim every number, line in @lines {
     @menu.describes(number, line.name, line.first_prescale(), line.is_bypassed)
   }
 
   claim every line in @lines { line.finished.size == @block }
+  claim @event_tallies.size == @block + 1
 
   // A change of prescale never takes effect in the middle of a block.
   claim every pub method except [next_block] {
@@ -95,7 +108,7 @@ pub fn Run.new(take menu: Menu) -> Run {
   }
 
   lines = menu.lines.map(line => Line.new(line.name, line.prescale, menu.bypassed.has(line.name)))
-  Run { menu, lines, block: 0 }
+  Run { menu, lines, block: 0, event_tallies: [EventTally.new()] }
 }
 
 // Offers one candidate to a line.
@@ -207,6 +220,7 @@ pub fn Run.next_block(edit self) {
   claim every number, line in @lines { line.follows(old @lines[number]) }
 
   for edit line in @lines { line.next_block() }
+  @event_tallies.push(EventTally.new())
   @block += 1
 }
 

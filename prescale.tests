@@ -244,10 +244,13 @@ test "a record is saved as JSON, and replayed into a run that goes on as the fir
 test "a record's JSON" {
   var run = Run.new(Menu.new([MenuLine { name: "muon", prescale: 2 }]))
   _ = run.offer_batch(muon, [7, u64.max_value(), 9])
+  _ = run.offer_event(10, [muon])
+  _ = run.offer_event(11, [])
   expect json.encode(run.record())
-    == `{"lines":[{"name":"muon","is_bypassed":false,"blocks":[`
-      + `{"prescale":2,"candidates":3,"kept":[{"event":18446744073709551615,"is_bypassed":false}]}`
-      + `],"next_prescale":2}]}`
+    == `{"version":2,"lines":[{"name":"muon","is_bypassed":false,"blocks":[`
+      + `{"prescale":2,"candidates":4,"kept":[{"event":18446744073709551615,"is_bypassed":false},`
+      + `{"event":10,"is_bypassed":false}]}],"next_prescale":2}],"event_tallies":[`
+      + `{"offered":2,"kept":[{"event":10,"kept_by":[{"line":0,"is_bypassed":false}]}]}]}`
 }
 
 test "JSON with a prescale of 0 or a negative count isn't a record" {
@@ -280,7 +283,11 @@ test "no field of a record is ever guessed" (drawn: Record) {
 
     // This reader skips a name that it doesn't know, so to misspell a field is to lose it.
     damaged = saved[..at] + "x" + saved[at..]
-    expect json.decode<Record>(damaged) fails json.Error { cause: :missing, .. }
+
+    // An old record lacks both of these, so the fault is in having one without the other.
+    is_new_field = saved[..at].ends_with(`"version`) or saved[..at].ends_with(`"event_tallies`)
+    expected: json.Cause = if is_new_field { :invalid } else { :missing }
+    expect json.decode<Record>(damaged) fails json.Error { cause, .. } and cause == expected
   }
 }
 
@@ -302,7 +309,7 @@ test "a record of another menu is refused" {
   expect Run.replay(two_lines(3, 5), record) fails :differs_from_menu(jet)
   record.lines[muon].name = "tau"
   expect Run.replay(two_lines(3, 2), record) fails :differs_from_menu(muon)
-  expect Run.replay(two_lines(3, 2), Record { lines: [] }) fails :wrong_line_count(2, 0)
+  expect Run.replay(two_lines(3, 2), Record.of_lines([])) fails :wrong_line_count(2, 0)
 }
 
 test "a record with a block missing is refused" {
@@ -342,7 +349,10 @@ test "a change that leaves a record possible gets past a replay, and a rerun fin
     :event_number => record.lines[jet].blocks[0] = Tally.new(2, 5, [accept(3), accept(4)])
     :vetoed_count => record.lines[jet].blocks[1].candidates += 1
     :waiting_prescale => record.lines[jet].next_prescale += 1
-    :last_block => for edit line in record.lines { _ = line.blocks.pop() }
+    :last_block => {
+      for edit line in record.lines { _ = line.blocks.pop() }
+      _ = record.event_tallies.pop()
+    }
   }
 
   expect Run.replay(menu, record).record() == record
@@ -367,18 +377,20 @@ fn text_of(problem: Problem) -> Text { "{problem}" }
 
 // Where a refusal has two numbers, they differ, so that one can't stand in for the other.
 test text_of {
-  :no_lines                   => "a run needs at least one trigger line"
-  :duplicate_name("muon")     => "two trigger lines are named muon"
-  :unknown_name("tau")        => "no trigger line is named tau"
-  :unknown_line(-1)           => "there is no trigger line -1"
-  :block_is_full(4)           => "trigger line 4 can't count that many candidates in one block"
-  :wrong_prescale_count(2, 1) => "1 prescale for 2 lines"
-  :wrong_prescale_count(1, 3) => "3 prescales for 1 line"
-  :bypass_banned              => "this menu bans bypassing the prescale veto"
-  :wrong_line_count(2, 1)     => "the record has 1 line, and the menu has 2"
-  :wrong_line_count(1, 3)     => "the record has 3 lines, and the menu has 1"
-  :wrong_block_count(4)       => "the record of line 4 has the wrong number of blocks"
-  :differs_from_menu(4)       => "the record of line 4 differs from the menu in its name, first prescale or bypass"
-  :impossible_tally(4, 7)     => "line 4 can't have kept what the record says in block 7"
-  :repeated_line(4)           => "an event names trigger line 4 twice"
+  :no_lines                      => "a run needs at least one trigger line"
+  :duplicate_name("muon")        => "two trigger lines are named muon"
+  :unknown_name("tau")           => "no trigger line is named tau"
+  :unknown_line(-1)              => "there is no trigger line -1"
+  :block_is_full(4)              => "trigger line 4 can't count that many candidates in one block"
+  :wrong_prescale_count(2, 1)    => "1 prescale for 2 lines"
+  :wrong_prescale_count(1, 3)    => "3 prescales for 1 line"
+  :bypass_banned                 => "this menu bans bypassing the prescale veto"
+  :wrong_line_count(2, 1)        => "the record has 1 line, and the menu has 2"
+  :wrong_line_count(1, 3)        => "the record has 3 lines, and the menu has 1"
+  :wrong_block_count(4)          => "the record of line 4 has the wrong number of blocks"
+  :differs_from_menu(4)          => "the record of line 4 differs from the menu in its name, first prescale or bypass"
+  :impossible_tally(4, 7)        => "line 4 can't have kept what the record says in block 7"
+  :repeated_line(4)              => "an event names trigger line 4 twice"
+  :too_many_events               => "the menu can't count that many whole events in one block"
+  :wrong_event_tally_count(2, 1) => "the record has whole events for 1 block, and not 2"
 }

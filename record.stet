@@ -6,16 +6,42 @@ part of prescale
 //
 // No field that's saved has a default, here or further in. A reader would use it in place of a lost
 // count or flag, and a replay can't always tell.
-pub data Record { lines: List<LineRecord> }
+pub data Record { lines: List<LineRecord>, event_tallies: List<EventTally> }
 
 pub Record is Json
+
+// Makes the record of a run that had no whole events, such as one saved before there were any.
+pub fn Record.of_lines(take lines: List<LineRecord>) -> Record {
+  blocks = if lines.is_empty() { 0 } else { lines[0].blocks.size }
+  Record { lines, event_tallies: List.filled(blocks, EventTally.new()) }
+}
+
+const record_version = 2
+
+// A record as it's saved. One from before whole events has only its lines. The version is there so
+// that a newer one can't pass for that by losing its event tallies.
+pub data SavedRecord { version: Int?, lines: List<LineRecord>, event_tallies: List<EventTally>? }
+
+pub Record is StandIn {
+  fn stand_in(self) -> SavedRecord {
+    SavedRecord { version: record_version, lines: @lines, event_tallies: @event_tallies }
+  }
+
+  rejection = "must have both version 2 and event_tallies, or neither"
+
+  fn from_stand_in(take saved: SavedRecord) -> Record? {
+    if saved.version is none and saved.event_tallies is none { return Record.of_lines(saved.lines) }
+    if saved.version != record_version { return none }
+    Record { lines: saved.lines, event_tallies: try saved.event_tallies }
+  }
+}
 
 // Returns a copy of what the run has done so far, including the block that's still open.
 pub fn Run.record(self) -> Record {
   claim result.lines.size == @lines.size
   claim every number, line in @lines { line.is_recorded_by(result.lines[number]) }
 
-  Record { lines: @lines.map(line => line.record()) }
+  Record { lines: @lines.map(line => line.record()), event_tallies: @event_tallies }
 }
 
 // Runs fresh counters over a record's counts, and returns the run that made it, which can then go
@@ -46,7 +72,11 @@ pub fn Run.replay(take menu: Menu, record: Record) -> Run fails Problem {
     lines.push(line)
   }
 
-  Run { menu, lines, block: blocks - 1 }
+  if record.event_tallies.size != blocks {
+    fail :wrong_event_tally_count(blocks, record.event_tallies.size)
+  }
+
+  Run { menu, lines, block: blocks - 1, event_tallies: record.event_tallies }
 }
 
 fn Menu.matches(self, number: Size, recorded: LineRecord) -> Bool {
@@ -61,6 +91,7 @@ fn Menu.matches(self, number: Size, recorded: LineRecord) -> Bool {
 pub spec fn Record.is_possible_under(self, menu: Menu) -> Bool {
   @lines.size == menu.lines.size
     and every number in 0..@lines.size { @is_line_possible(menu, number) }
+    and @event_tallies.size == @lines[0].blocks.size
 }
 
 spec fn Record.is_line_possible(self, menu: Menu, number: Int) -> Bool {
@@ -85,6 +116,10 @@ pub spec fn Record.has_problem(self, problem: Problem, menu: Menu) -> Bool {
       and not menu.describes(number, line.name, line.blocks[0].prescale, line.is_bypassed)
     :impossible_tally(number, block) =>
       @lines.get(number) is some(line) and line.first_breaks_rules_in(block)
+    :wrong_event_tally_count(blocks, tallies) => @lines.size > 0
+      and blocks == @lines[0].blocks.size
+      and tallies == @event_tallies.size
+      and blocks != tallies
     else => false
   }
 }

@@ -16,7 +16,9 @@ for module in $(grep -l '^pub module' *.stet); do stet doc "$module"; done \
 
 diff - "$found" <<END
 pub type Line = trigger_line.Line
-pub type Run { pub readonly menu: Menu, pub readonly lines: List<Line>, pub readonly block: Size }
+pub type Run {
+  pub readonly menu: Menu,
+  pub readonly lines: List<Line>,
 pub Run is Equal
 pub fn Run.new(take menu: Menu) -> Run
 pub fn Run.offer(edit self, line: Int, event: u64) -> Verdict fails Problem
@@ -24,6 +26,7 @@ pub fn Run.offer_batch(edit self, line: Int, events: [u64]) -> List<Kept> fails 
 pub fn Run.schedule(edit self, prescales: [Prescale]) fails Problem
 pub fn Run.next_block(edit self)
 pub fn Run.offer_event(edit self, event: u64, fired: [Int]) -> Decision fails Problem
+pub fn Run.event_tally(self, block: Int) -> read EventTally?
 pub type Menu {
 pub Menu is Equal
 pub fn Menu.new(take lines: List<MenuLine>, allows_bypass: Bool = false) -> Menu fails Problem

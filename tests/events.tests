@@ -1,6 +1,7 @@
 import prescale { Decision, Run }
 import ./sample {
-  accepted_by, flagged_by, jet, met, mu, offer_six, run_with_room_on_mu, three_lines,
+  accepted_by, counts_in, flagged_by, jet, met, mu, offer_sevens, offer_six,
+  run_with_room_for_events, run_with_room_on_mu, three_lines,
 }
 
 test "a whole event is accepted if any of its lines accepts it" {
@@ -64,5 +65,44 @@ test "an event is refused if one of its lines is full" {
   full = copy run
   expect run.offer_event(2, [met, mu]) fails :block_is_full(mu)
   expect run == full
+  expect run.offer_event(2, [met]).verdict() == :accepted
+}
+
+test "a block counts each whole event once, and holds those that were kept" {
+  is_bypassed = each(false, true)
+  var run = Run.new(three_lines(bypassed: if is_bypassed { ["jet"] } else { [] }))
+  decisions = offer_six(edit run)
+  expect counts_in(run, 0) == (6, 3, if is_bypassed { 1 } else { 0 })
+  expect run.event_tally(0)?.kept == decisions.filter(each => each.verdict() != :vetoed)
+}
+
+test "each block has its own whole events, and a number that's offered again is another" {
+  var run = Run.new(three_lines())
+  _ = offer_six(edit run)
+  decisions = offer_sevens(edit run)
+  expect decisions.map(each => each.kept_by) == [[], [accepted_by(mu)], [accepted_by(jet)]]
+  expect counts_in(run, 0) == (7, 3, 0) and counts_in(run, 1) == (2, 2, 0)
+  expect run.event_tally(1)?.kept == decisions[1..]
+  expect run.event_tally(2) is none and run.event_tally(-1) is none
+}
+
+test "single offers move the same counters, but aren't whole events" {
+  var run = Run.new(three_lines())
+  expect run.offer(mu, 1) == :vetoed
+  expect run.offer_event(2, [mu]).verdict() == :accepted
+  expect run.offer(met, 3) == :accepted
+  expect counts_in(run, 0) == (1, 1, 0)
+}
+
+test "a block whose count of whole events is full refuses more, until the next block" {
+  var run = run_with_room_for_events(1)
+  _ = run.offer_event(1, [])
+
+  full = copy run
+  expect run.offer_event(2, each([], [met])) fails :too_many_events
+  expect run.offer_event(2, [met, 3]) fails :unknown_line(3)
+  expect run == full
+  expect run.offer(met, 2) == :accepted
+  run.next_block()
   expect run.offer_event(2, [met]).verdict() == :accepted
 }

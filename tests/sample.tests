@@ -39,3 +39,32 @@ pub fn run_with_room_on_mu(room: Size) -> Run {
   record.lines[mu].blocks[0].candidates = Int.max_value() - room
   Run.replay(menu, record)
 }
+
+// A run in which the menu can count just that many more whole events in this block.
+pub fn run_with_room_for_events(room: Size) -> Run {
+  var record = Run.new(three_lines()).record()
+  record.event_tallies[0].offered = Int.max_value() - room
+  Run.replay(three_lines(), record)
+}
+
+// Goes on from the six events into block 1, where jet has a new prescale. Returns the decisions on
+// three more events, which are all numbered 7.
+pub fn offer_sevens(edit run: Run) -> List<Decision> {
+  run.schedule([2, 2, 1])
+  first = run.offer_event(7, [mu, jet])
+  run.next_block()
+  [first, run.offer_event(7, [mu, jet]), run.offer_event(7, [jet])]
+}
+
+pub fn run_of_two_blocks(menu: Menu) -> Run {
+  var run = Run.new(menu)
+  _ = offer_six(edit run)
+  _ = offer_sevens(edit run)
+  run
+}
+
+// A block's whole events: offered, accepted and bypassed.
+pub fn counts_in(run: Run, block: Int) -> (Int, Int, Int) {
+  tally = run.event_tally(block) else panic("no such block")
+  (tally.offered, tally.accepted(), tally.bypassed())
+}

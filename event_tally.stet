@@ -1,0 +1,46 @@
+// What the menu saw and kept of whole events in one block.
+
+import ./counter { Count }
+import ./decision { Decision }
+
+// The whole events of one luminosity block. Offers to a single line aren't among them.
+pub type EventTally {
+  pub offered: Count,
+  pub readonly kept: List<Decision>,
+  accepts: Count,  // A running count, since a caller may ask for it after every event.
+}
+  claim @accepts == @kept.count(decision => decision.verdict() == :accepted)
+
+pub EventTally is Equal
+
+// A run makes its own tallies. This is for a record that you've saved in a format of your own.
+pub fn EventTally.new(offered: Count = 0, take kept: List<Decision> = []) -> EventTally {
+  accepts = kept.count(decision => decision.verdict() == :accepted)
+  EventTally { offered, kept, accepts }
+}
+
+// A tally as it's saved. The running count is left out, so a file can't contradict its own events.
+pub data SavedEventTally { offered: Count, kept: List<Decision> }
+
+pub EventTally is StandIn {
+  fn stand_in(self) -> SavedEventTally { SavedEventTally { offered: @offered, kept: @kept } }
+
+  fn from_stand_in(take saved: SavedEventTally) -> EventTally? {
+    EventTally.new(saved.offered, saved.kept)
+  }
+}
+
+internal fn EventTally.add(edit self, decision: Decision) {
+  require @offered < Int.max_value()
+
+  @offered += 1
+  verdict = decision.verdict()
+  if verdict != :vetoed { @kept.push(decision) }
+  if verdict == :accepted { @accepts += 1 }
+}
+
+// Counts the whole events that at least one line accepted.
+pub fn EventTally.accepted(self) -> Int { @accepts }
+
+// Counts the whole events that were kept only because a veto was bypassed.
+pub fn EventTally.bypassed(self) -> Int { @kept.size - @accepts }
