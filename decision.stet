@@ -14,3 +14,15 @@ pub fn Decision.verdict(self) -> Verdict {
   if @kept_by.is_empty() { return :vetoed }
   if @kept_by.any(keeper => not keeper.is_bypassed) { :accepted } else { :bypassed }
 }
+
+// Whether some line kept the event, and those that did are in a menu of this size, and in its
+// order.
+internal fn Decision.is_kept_among(self, lines: Size) -> Bool {
+  var previous = -1
+  for keeper in @kept_by {
+    if not (previous < keeper.line < lines) { return false }
+    previous = keeper.line
+  }
+
+  not @kept_by.is_empty()
+}

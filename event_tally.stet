@@ -2,6 +2,7 @@
 
 import ./counter { Count }
 import ./decision { Decision }
+import ./tally { Kept }
 
 // The whole events of one luminosity block. Offers to a single line aren't among them.
 pub type EventTally {
@@ -44,3 +45,19 @@ pub fn EventTally.accepted(self) -> Int { @accepts }
 
 // Counts the whole events that were kept only because a veto was bypassed.
 pub fn EventTally.bypassed(self) -> Int { @kept.size - @accepts }
+
+// Returns each line's share of the kept events, as that line's own tally would list them. Returns
+// none if no menu with that many lines could have made this tally.
+internal fn EventTally.shares(self, lines: Size) -> List<List<Kept>>? {
+  if @kept.size > @offered { return none }
+
+  var shares = List.filled(lines, List<Kept>())
+  for decision in @kept {
+    if not decision.is_kept_among(lines) { return none }
+    for keeper in decision.kept_by {
+      shares[keeper.line].push(Kept { event: decision.event, is_bypassed: keeper.is_bypassed })
+    }
+  }
+
+  shares
+}

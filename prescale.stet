@@ -46,6 +46,7 @@ pub type Problem =
   | repeated_line(Int)
   | too_many_events
   | wrong_event_tally_count(blocks: Size, tallies: Size)
+  | impossible_events(block: Int)
 
 pub Problem is Shown {
   fn text(self) -> Text {
@@ -69,6 +70,8 @@ pub Problem is Shown {
       :too_many_events => "the menu can't count that many whole events in one block"
       :wrong_event_tally_count(blocks, tallies) =>
         "the record has whole events for {tallies.with_noun("block", "blocks")}, and not {blocks}"
+      :impossible_events(block) =>
+        "the menu can't have kept the whole events that the record says in block {block}"
     }
   }
 }

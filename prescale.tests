@@ -393,4 +393,5 @@ test text_of {
   :repeated_line(4)              => "an event names trigger line 4 twice"
   :too_many_events               => "the menu can't count that many whole events in one block"
   :wrong_event_tally_count(2, 1) => "the record has whole events for 1 block, and not 2"
+  :impossible_events(7)          => "the menu can't have kept the whole events that the record says in block 7"
 }

@@ -76,6 +76,10 @@ pub fn Run.replay(take menu: Menu, record: Record) -> Run fails Problem {
     fail :wrong_event_tally_count(blocks, record.event_tallies.size)
   }
 
+  for block in 0..blocks {
+    if not record.events_agree_with_lines(block) { fail :impossible_events(block) }
+  }
+
   Run { menu, lines, block: blocks - 1, event_tallies: record.event_tallies }
 }
 
@@ -86,6 +90,19 @@ fn Menu.matches(self, number: Size, recorded: LineRecord) -> Bool {
   recorded.name == line.name
     and recorded.blocks[0].prescale == line.prescale
     and recorded.is_bypassed == @bypassed.has(line.name)
+}
+
+// Nothing more can be asked of whole events. Single offers could have made the rest of each line's
+// tally, and events that fired no line could have made up the count that was offered.
+fn Record.events_agree_with_lines(self, block: Size) -> Bool {
+  require block < @event_tallies.size, every line in @lines { block < line.blocks.size }
+
+  shares = @event_tallies[block].shares(@lines.size) else return false
+  for number, line in @lines {
+    if not line.blocks[block].includes(shares[number]) { return false }
+  }
+
+  true
 }
 
 pub spec fn Record.is_possible_under(self, menu: Menu) -> Bool {

@@ -86,6 +86,16 @@ internal fn Tally.agrees_with(self, edit counter: Counter, is_bypassed: Bool) ->
   @kept.size == @candidates
 }
 
+// Whether the line kept all of these events, in this order. It may have kept others between them.
+internal fn Tally.includes(self, events: [Kept]) -> Bool {
+  var left = events.size
+  for kept in reverse @kept {
+    if left > 0 and events[left - 1] == kept { left -= 1 }
+  }
+
+  left == 0
+}
+
 // The rules are stated by these definitions, which are never compiled.
 
 // The rules for one block of a line, given the blocks before it.

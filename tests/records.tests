@@ -1,8 +1,8 @@
 // Whole events in the record, and records from before there were any.
 
 import json
-import prescale { EventTally, Menu, MenuLine, Record, Run }
-import ./sample { counts_in, jet, mu, run_of_two_blocks, three_lines }
+import prescale { EventTally, Menu, MenuLine, Record, Run, Tally }
+import ./sample { accepted_by, counts_in, jet, met, mu, run_of_two_blocks, three_lines }
 
 test "a record with whole events replays to an equal run, which can go on" {
   menu = three_lines(bypassed: each([], ["jet"]))
@@ -55,4 +55,81 @@ test "a record needs whole events for each of its blocks, and no more" {
   record.event_tallies.push(EventTally.new())
   record.event_tallies.truncate(tallies)
   expect Run.replay(three_lines(), record) fails :wrong_event_tally_count(2, tallies)
+}
+
+test "a record is refused if an event is changed in a line's tally alone" {
+  var record = run_of_two_blocks(three_lines()).record()
+  edit tally = record.lines[jet].blocks[0]
+  var kept = copy tally.kept
+  expect kept[0].event == 3
+  kept[0].event = 33
+  tally = Tally.new(tally.prescale, tally.candidates, kept)
+  expect Run.replay(three_lines(), record) fails :impossible_events(0)
+}
+
+type Damage =
+  | too_few_offered
+  | other_number
+  | flipped_flag
+  | no_keeper
+  | other_keeper
+  | unknown_keeper
+  | negative_keeper
+  | repeated_keeper
+  | keepers_out_of_order
+  | repeated_event
+  | events_out_of_order
+
+test "whole events that no run could have kept are refused" {
+  var record = run_of_two_blocks(three_lines()).record()
+
+  // Event 2 was kept by mu, 3 by jet and met, and 6 by mu and met.
+  var offered = record.event_tallies[0].offered, kept = copy record.event_tallies[0].kept
+  match each(Damage.all) {
+    :too_few_offered => offered = 2
+    :other_number => kept[0].event = 1
+    :flipped_flag => kept[1].kept_by[0].is_bypassed = true
+    :no_keeper => kept[0].kept_by.clear()
+    :other_keeper => kept[0].kept_by.push(accepted_by(met))
+    :unknown_keeper => kept[0].kept_by.push(accepted_by(3))
+    :negative_keeper => kept[0].kept_by.insert(0, accepted_by(-1))
+    :repeated_keeper => kept[0].kept_by.push(accepted_by(mu))
+    :keepers_out_of_order => kept[1].kept_by.reverse()
+    :repeated_event => kept.push(kept[2])
+    :events_out_of_order => kept.swap(1, 2)
+  }
+
+  record.event_tallies[0] = EventTally.new(offered, kept)
+  expect Run.replay(three_lines(), record) fails :impossible_events(0)
+}
+
+test "a whole event that's moved to another block is refused" {
+  var record = run_of_two_blocks(three_lines()).record()
+  var first = copy record.event_tallies[0].kept
+  second = first.split_off(2) + record.event_tallies[1].kept
+  record.event_tallies = [EventTally.new(6, first), EventTally.new(3, second)]
+  expect Run.replay(three_lines(), record) fails :impossible_events(1)
+}
+
+test "two lines can't disagree on the order of two whole events" {
+  menu = three_lines([1, 1, 1])
+  var run = Run.new(menu)
+  for event in u64(1)..=2 { _ = run.offer_event(event, [mu, jet]) }
+
+  var record = run.record()
+  edit tally = record.lines[jet].blocks[0]
+  tally = Tally.new(1, 2, tally.kept.reversed())
+  expect Run.replay(menu, record) fails :impossible_events(0)
+}
+
+test "a record replays though single offers and whole events share their numbers" {
+  menu = three_lines([1, 2, 1], ["jet"])
+  var run = Run.new(menu)
+  for _ in 0..3 {
+    _ = run.offer_batch(jet, [5, 5, 6])
+    _ = run.offer_event(5, [mu, jet])
+    _ = run.offer(mu, 5)
+  }
+
+  expect Run.replay(menu, run.record()) == run
 }
