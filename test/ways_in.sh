@@ -26,6 +26,7 @@ pub fn Run.offer_batch(edit self, line: Int, events: [u64]) -> List<Kept> fails 
 pub fn Run.schedule(edit self, prescales: [Prescale]) fails Problem
 pub fn Run.next_block(edit self)
 pub fn Run.offer_event(edit self, event: u64, fired: [Int]) -> Decision fails Problem
+pub fn Run.offer_events(edit self, events: [Event]) -> List<Decision> fails Problem
 pub fn Run.event_tally(self, block: Int) -> read EventTally?
 pub type Menu {
 pub Menu is Equal

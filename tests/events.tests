@@ -1,7 +1,7 @@
 import prescale { Decision, Run }
 import ./sample {
-  accepted_by, counts_in, flagged_by, jet, met, mu, offer_sevens, offer_six,
-  run_with_room_for_events, run_with_room_on_mu, three_lines,
+  accepted_by, counts_in, events_firing, flagged_by, jet, met, mu, offer_sevens, offer_six,
+  run_with_room_for_events, run_with_room_on_mu, six_events, three_lines,
 }
 
 test "a whole event is accepted if any of its lines accepts it" {
@@ -105,4 +105,39 @@ test "a block whose count of whole events is full refuses more, until the next b
   expect run.offer(met, 2) == :accepted
   run.next_block()
   expect run.offer_event(2, [met]).verdict() == :accepted
+}
+
+test "a batch returns the events that were kept, just as one by one, wherever it's split" {
+  is_bypassed = each(false, true)
+  menu = three_lines(bypassed: if is_bypassed { ["jet"] } else { [] })
+  var batched = Run.new(menu), stepped = Run.new(menu)
+  events = six_events()
+  split = each(0..=6)
+  kept = batched.offer_events(events[..split]) + batched.offer_events(events[split..])
+  expect kept.map(each => each.event) == if is_bypassed { [1, 2, 3, 6] } else { [2, 3, 6] }
+  expect kept == offer_six(edit stepped).filter(each => each.verdict() != :vetoed)
+  expect batched == stepped
+}
+
+test "a batch is refused whole, with its first bad event's reason" {
+  var run = Run.new(three_lines())
+  expect run.offer_events(events_firing([[met], [mu, mu], [7]])) fails :repeated_line(mu)
+  expect run.offer_events(events_firing([[met], [7], [mu, mu]])) fails :unknown_line(7)
+  expect run == Run.new(three_lines())
+}
+
+test "a batch's earlier events take up a line's room" {
+  var run = run_with_room_on_mu(2)
+  expect run.offer_events(events_firing([[mu], [met, mu], [mu], [7]])) fails :block_is_full(mu)
+  expect run.offer_events(events_firing([[mu], [met, mu], [7], [mu]])) fails :unknown_line(7)
+  expect run == run_with_room_on_mu(2)
+  expect run.offer_events(events_firing([[mu], [met], [met], [mu]])).size == 3
+}
+
+test "a batch's earlier events take up the block's room" {
+  var run = run_with_room_for_events(2)
+  expect run.offer_events(events_firing([[met], [], [], [7]])) fails :too_many_events
+  expect run == run_with_room_for_events(2)
+  expect run.offer_events(events_firing([[met], []])).size == 1
+  expect run.offer_events([]).is_empty()
 }

@@ -1,6 +1,6 @@
 // The menu and the events that the tests of whole events share.
 
-import prescale { Decision, Keeper, Menu, MenuLine, Prescale, Run }
+import prescale { Decision, Event, Keeper, Menu, MenuLine, Prescale, Run }
 
 pub const mu = 0
 pub const jet = 1
@@ -16,16 +16,18 @@ pub fn three_lines(prescales: [Prescale] = [2, 3, 1], bypassed: [Text] = []) -> 
   Menu.new(copy lines[..], allows_bypass: true).with_bypass(bypassed)
 }
 
-// Offers events 1 to 6, one by one.
+// Numbers the events from 1.
+pub fn events_firing(fired: [List<Int>]) -> List<Event> {
+  List.filled_by(fired.size, i => Event { number: u64(i + 1), fired: fired[i] })
+}
+
+pub fn six_events() -> List<Event> {
+  events_firing([[mu, jet], [jet, mu], [jet, met], [], [mu], [met, mu, jet]])
+}
+
+// Offers them one by one.
 pub fn offer_six(edit run: Run) -> List<Decision> {
-  [
-    run.offer_event(1, [mu, jet]),
-    run.offer_event(2, [jet, mu]),
-    run.offer_event(3, [jet, met]),
-    run.offer_event(4, []),
-    run.offer_event(5, [mu]),
-    run.offer_event(6, [met, mu, jet]),
-  ]
+  six_events().map(event => run.offer_event(event.number, event.fired))
 }
 
 pub fn accepted_by(line: Int) -> Keeper { Keeper { line, is_bypassed: false } }
