@@ -15,6 +15,17 @@ pub fn Decision.verdict(self) -> Verdict {
   if @kept_by.any(keeper => not keeper.is_bypassed) { :accepted } else { :bypassed }
 }
 
+// Keeping an event by bypass isn't accepting it.
+pub fn Decision.is_accepted_by(self, line: Int) -> Bool {
+  @kept_by.any(keeper => keeper.line == line and not keeper.is_bypassed)
+}
+
+// Returns the line that accepted the event, if just one did.
+internal fn Decision.only_accepting_line(self) -> Int? {
+  line = (try @kept_by.first_where(keeper => not keeper.is_bypassed)).line
+  if @kept_by.all(keeper => keeper.is_bypassed or keeper.line == line) { line } else { none }
+}
+
 // Whether some line kept the event, and those that did are in a menu of this size, and in its
 // order.
 internal fn Decision.is_kept_among(self, lines: Size) -> Bool {

@@ -49,6 +49,12 @@ pub fn Line.tally(self, block: Int) -> read Tally? {
   if block == @finished.size { @current } else { @finished.get(block) }
 }
 
+internal fn Line.begun_tally(self, block: Int) -> read Tally {
+  require 0 <= block <= @finished.size
+
+  if block == @finished.size { @current } else { @finished[block] }
+}
+
 // Whether this block's count can take that many more candidates.
 internal fn Line.has_room_for(self, candidates: Size) -> Bool {
   candidates <= Int.max_value() - @current.candidates

@@ -9,7 +9,7 @@ must be proved
 must not panic
 must terminate
 
-part events, menu, record
+part events, menu, record, report
 
 import json { Json }
 import ./counter
@@ -47,6 +47,9 @@ pub type Problem =
   | too_many_events
   | wrong_event_tally_count(blocks: Size, tallies: Size)
   | impossible_events(block: Int)
+  | backward_range(first: Int, last: Int)
+  | unknown_block(Int)
+  | sum_too_large
 
 pub Problem is Shown {
   fn text(self) -> Text {
@@ -72,6 +75,9 @@ pub Problem is Shown {
         "the record has whole events for {tallies.with_noun("block", "blocks")}, and not {blocks}"
       :impossible_events(block) =>
         "the menu can't have kept the whole events that the record says in block {block}"
+      :backward_range(first, last) => "blocks {first} to {last} run backward"
+      :unknown_block(block) => "block {block} hasn't begun"
+      :sum_too_large => "a sum over those blocks is too large to count"
     }
   }
 }
@@ -194,8 +200,12 @@ fn Run.offer_each(edit self, line: Int, events: [u64]) -> List<Kept> fails Probl
   kept
 }
 
-fn Run.check_room(self, line: Int, candidates: Size) fails Problem {
+fn Run.check_line(self, line: Int) fails Problem {
   if not (0 <= line < @lines.size) { fail :unknown_line(line) }
+}
+
+fn Run.check_room(self, line: Int, candidates: Size) fails Problem {
+  @check_line(line)
   if not @lines[line].has_room_for(candidates) { fail :block_is_full(line) }
 }
 

@@ -394,4 +394,7 @@ test text_of {
   :too_many_events               => "the menu can't count that many whole events in one block"
   :wrong_event_tally_count(2, 1) => "the record has whole events for 1 block, and not 2"
   :impossible_events(7)          => "the menu can't have kept the whole events that the record says in block 7"
+  :backward_range(7, 4)          => "blocks 7 to 4 run backward"
+  :unknown_block(7)              => "block 7 hasn't begun"
+  :sum_too_large                 => "a sum over those blocks is too large to count"
 }

@@ -10,8 +10,8 @@ set -e
 found=$(mktemp)
 trap 'rm -f "$found"' EXIT
 
-for module in $(grep -l '^pub module' *.stet); do stet doc "$module"; done \
-  | sed -e '/^[a-z_]* has: /d' -e 's| *//.*||' -e 's/ weakens ".*/ weakens/' \
+for module in $(grep -l '^pub module' *.stet); do stet doc "$module" -v; done \
+  | sed -e '/^[a-z_]* has: /d' -e '/^- Spec functions: /d' -e 's| *//.*||' -e 's/ weakens ".*/ weakens/' \
   | grep -wE 'Menu|Run|Line' > "$found"
 
 diff - "$found" <<END
@@ -31,10 +31,12 @@ pub fn Run.event_tally(self, block: Int) -> read EventTally?
 pub type Menu {
 pub Menu is Equal
 pub fn Menu.new(take lines: List<MenuLine>, allows_bypass: Bool = false) -> Menu fails Problem
-pub restricted fn Menu.with_bypass(self, names: [Text]) -> Menu fails Problem weakens
+pub restricted fn Menu.with_bypass(self, names: [Text]) -> Menu fails Problem { weakens
 pub fn Menu.line_number(self, name: Str) -> Size fails Problem
 pub fn Run.record(self) -> Record
 pub fn Run.replay(take menu: Menu, record: Record) -> Run fails Problem
+pub fn Run.report(self, first: Int, last: Int) -> Report fails Problem
+pub fn Run.overlap(self, line: Int, other: Int, first: Int, last: Int) -> Count fails Problem
 pub type Line {
 pub Line is Equal
 pub fn Line.tally(self, block: Int) -> read Tally?
