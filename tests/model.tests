@@ -2,27 +2,36 @@
 // it lists every candidate, and looks back through the list to decide on the next.
 
 import json
-import prescale { Menu, MenuLine, Record, Run, Verdict }
+import prescale {
+  Decision, Event, Keeper, LineReport, Menu, MenuLine, Record, Report, Run, Verdict,
+}
 
 // The ranges are small, so that steps often meet on one line and repeat a prescale.
 type LineNumber = Int where 0 <= it < 2
 type SmallPrescale = Int where 1 <= it <= 5
 type BatchSize = Int where 0 <= it <= 12
 
+type Fired = List<LineNumber> where it.size <= 3
+
 type Step =
   | offer(LineNumber)
   | batch(LineNumber, BatchSize)
+  | whole_event(Fired)
+  | whole_events(Fired, Fired, Fired)
   | schedule(SmallPrescale, SmallPrescale)
   | next_block
   | save_and_replay
 
 data Candidate { line: Int, block: Int, event: u64, verdict: Verdict }
 
+data WholeEvent { block: Int, event: u64, candidates: List<Candidate> }
+
 data Model {
   bypassed_line: Int?,
   prescales: List<(Int, Int)>,  // One pair for each block so far.
   scheduled: (Int, Int)? = none,
   candidates: List<Candidate> = [],
+  whole_events: List<WholeEvent> = [],
 }
 
 fn Model.prescale(self, line: Int, block: Int) -> Int {
@@ -35,8 +44,11 @@ fn Model.candidates_since_reset(self, line: Int) -> Int {
   @candidates.count(each => each.line == line and each.block >= reset)
 }
 
-// Makes up the next candidate. It's accepted if it makes k / N one larger.
-fn Model.offer(edit self, line: Int) -> Candidate {
+// Makes up the next candidate.
+fn Model.offer(edit self, line: Int) -> Candidate { @offer_as(line, u64(1000 + @candidates.size)) }
+
+// A candidate is accepted if it makes k / N one larger.
+fn Model.offer_as(edit self, line: Int, event: u64) -> Candidate {
   block = @prescales.size - 1
   n = @prescale(line, block)
   k = @candidates_since_reset(line)
@@ -48,9 +60,83 @@ fn Model.offer(edit self, line: Int) -> Candidate {
     :vetoed
   }
 
-  candidate = Candidate { line, block, event: u64(1000 + @candidates.size), verdict }
+  candidate = Candidate { line, block, event, verdict }
   @candidates.push(candidate)
   candidate
+}
+
+// Makes up the next whole event. Its number is often one that another event or candidate has had.
+fn Model.offer_whole(edit self, fired: Fired) -> WholeEvent {
+  event = u64(1000 + @candidates.size / 4)
+  var candidates = List<Candidate>()
+  for line in 0..2 {
+    if fired.any(each => each == line) { candidates.push(@offer_as(line, event)) }
+  }
+
+  whole = WholeEvent { block: @prescales.size - 1, event, candidates }
+  @whole_events.push(whole)
+  whole
+}
+
+fn repeated_line(fired: Fired) -> Int? {
+  [0, 1].first_where(line => fired.count(each => each == line) > 1)
+}
+
+fn WholeEvent.is_accepted_by(self, line: Int) -> Bool {
+  @candidates.any(each => each.line == line and each.verdict == :accepted)
+}
+
+fn WholeEvent.verdict(self) -> Verdict {
+  if @is_accepted_by(0) or @is_accepted_by(1) { return :accepted }
+  if @candidates.any(each => each.verdict == :bypassed) { :bypassed } else { :vetoed }
+}
+
+fn WholeEvent.decision(self) -> Decision {
+  kept_by = @candidates
+    .filter(each => each.verdict != :vetoed)
+    .map(each => Keeper { line: each.line, is_bypassed: each.verdict == :bypassed })
+  Decision { event: @event, kept_by }
+}
+
+fn decisions_kept(events: [WholeEvent]) -> List<Decision> {
+  events.filter(each => each.verdict() != :vetoed).map(each => each.decision())
+}
+
+fn Model.report(self, first: Int, last: Int) -> Report {
+  events = @whole_events.filter(each => first <= each.block <= last)
+  lines = List.filled_by(2, line => {
+    seen = @candidates.filter(each => each.line == line and first <= each.block <= last)
+    LineReport {
+      candidates: seen.size,
+      accepted: seen.count(each => each.verdict == :accepted),
+      bypassed: seen.count(each => each.verdict == :bypassed),
+      unique: events.count(each => each.is_accepted_by(line) and not each.is_accepted_by(1 - line)),
+    }
+  })
+
+  Report {
+    offered: events.size,
+    accepted: events.count(each => each.verdict() == :accepted),
+    bypassed: events.count(each => each.verdict() == :bypassed),
+    lines,
+  }
+}
+
+fn expect_same_whole_events(run: Run, model: Model) {
+  for first in 0..=run.block {
+    in_block = model.whole_events.filter(each => each.block == first)
+    expect run.event_tally(first)?.kept == decisions_kept(in_block)
+
+    for last in first..=run.block {
+      expect run.report(first, last) == model.report(first, last)
+
+      events = model.whole_events.filter(each => first <= each.block <= last)
+      for (a, b) in [(0, 0), (0, 1), (1, 0), (1, 1)] {
+        expect run.overlap(a, b, first, last)
+          == events.count(each => each.is_accepted_by(a) and each.is_accepted_by(b))
+      }
+    }
+  }
 }
 
 fn kept_among(candidates: [Candidate]) -> List<(u64, Bool)> {
@@ -95,6 +181,31 @@ test "a run agrees with the model" (
         kept = run.offer_batch(line, batch.map(each => each.event))
         expect kept.map(each => (each.event, each.is_bypassed)) == kept_among(batch)
       }
+      :whole_event(fired) => {
+        lines_fired = fired.map(each => Int(each))
+        if repeated_line(fired) is some(line) {
+          expect run.offer_event(0, lines_fired) fails :repeated_line(line)
+        } else {
+          whole = model.offer_whole(fired)
+          decision = run.offer_event(whole.event, lines_fired)
+          expect decision == whole.decision() and decision.verdict() == whole.verdict()
+        }
+      }
+      :whole_events(a, b, c) => {
+        var trial = copy model, wholes = List<WholeEvent>(), batch = List<Event>()
+        for fired in [a, b, c] {
+          whole = trial.offer_whole(fired)
+          wholes.push(whole)
+          batch.push(Event { number: whole.event, fired: fired.map(each => Int(each)) })
+        }
+
+        if (repeated_line(a) else repeated_line(b) else repeated_line(c)) is some(line) {
+          expect run.offer_events(batch) fails :repeated_line(line)
+        } else {
+          expect run.offer_events(batch) == decisions_kept(wholes)
+          model = trial
+        }
+      }
       :schedule(a, b) => {
         run.schedule([a, b])
         model.scheduled = (a, b)
@@ -114,4 +225,5 @@ test "a run agrees with the model" (
   }
 
   expect_same_tallies(run, model)
+  expect_same_whole_events(run, model)
 }
