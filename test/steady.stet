@@ -1,7 +1,7 @@
 // Repeats each call that a caller might make for every candidate, on a run that already holds a
 // million kept events in a block, and many blocks. None may take longer for what the run holds.
 
-import prescale { Menu, MenuLine, Run }
+import prescale { Event, Menu, MenuLine, Run }
 
 const held = 1_000_000
 const blocks = 200_000
@@ -11,17 +11,28 @@ const repeats = 1_000_000
 // block's kept events or a line's blocks.
 const time_limit = 10s
 
-type Call = offer | batch | schedule | next_block | open_counts | finished_counts
+type Call =
+  | offer
+  | batch
+  | whole_event
+  | whole_events
+  | schedule
+  | next_block
+  | open_counts
+  | finished_counts
 
 // The first block and the open one are large, and those between them are empty.
 fn long_run(bypassed: [Text]) -> Run {
   menu = Menu.new([MenuLine { name: "jet", prescale: 2 }], allows_bypass: true)
-  events = List.filled_by(2 * held, i => u64(i))
   var run = Run.new(menu.with_bypass(bypassed))
-  _ = run.offer_batch(0, events)
+  fill_block(edit run)
   for _ in 0..blocks { run.next_block() }
-  _ = run.offer_batch(0, events)
+  fill_block(edit run)
   run
+}
+
+fn fill_block(edit run: Run) {
+  for event in 0..2 * held { _ = run.offer_event(u64(event), [0]) }
 }
 
 data WrongAnswer { block: Int }
@@ -31,6 +42,12 @@ fn read_counts(run: Run, block: Int) {
   accepted = tally.candidates / 2
   bypassed = if run.lines[0].is_bypassed { tally.candidates - accepted } else { 0 }
   if (tally.accepted(), tally.bypassed()) != (accepted, bypassed) { fail WrongAnswer { block } }
+
+  whole = run.event_tally(block) else fail WrongAnswer { block }
+  whole_bypassed = if run.lines[0].is_bypassed { held } else { 0 }
+  if (whole.offered, whole.accepted(), whole.bypassed()) != (2 * held, held, whole_bypassed) {
+    fail WrongAnswer { block }
+  }
 }
 
 // Returns whether the repeats ended in time.
@@ -42,6 +59,8 @@ fn keeps_up(call: Call, edit run: Run) -> Bool {
     match call {
       :offer => _ = run.offer(0, 2)
       :batch => _ = run.offer_batch(0, [2, 3, 4])
+      :whole_event => _ = run.offer_event(2, [0])
+      :whole_events => _ = run.offer_events([Event { number: 2, fired: [0] }])
       :schedule => run.schedule([3])
       :next_block => run.next_block()
       :open_counts => read_counts(run, run.block)
