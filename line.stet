@@ -2,7 +2,9 @@
 
 import json { Json }
 import ./counter { Counter, Prescale }
-import ./tally { Kept, Tally, accepts_carried, candidates_carried, counter_is_enough, obey_rules }
+import ./tally {
+  Kept, SavedTally, Tally, accepts_carried, candidates_carried, counter_is_enough, obey_rules,
+}
 
 // What a line did with a candidate. `bypassed` means that the prescale vetoed it, and it was kept
 // anyway for calibration.
@@ -12,6 +14,24 @@ pub type Verdict = accepted | vetoed | bypassed
 pub data LineRecord { name: Text, is_bypassed: Bool, blocks: List<Tally>, next_prescale: Prescale }
 
 pub LineRecord is Json
+
+// A line's record as it's saved.
+pub data SavedLine {
+  name: Text,
+  is_bypassed: Bool,
+  blocks: List<SavedTally>,
+  next_prescale: Prescale,
+}
+
+internal fn LineRecord.saved(self) -> SavedLine {
+  blocks = @blocks.map(tally => tally.stand_in())
+  SavedLine { name: @name, is_bypassed: @is_bypassed, blocks, next_prescale: @next_prescale }
+}
+
+internal fn SavedLine.loaded(self) -> LineRecord {
+  blocks = @blocks.map(tally => Tally.new(tally.prescale, tally.candidates, tally.kept))
+  LineRecord { name: @name, is_bypassed: @is_bypassed, blocks, next_prescale: @next_prescale }
+}
 
 // No counter could have made a record's tally for this block.
 internal data ImpossibleTally { block: Int }
@@ -192,6 +212,12 @@ pub spec fn Line.first_prescale(self) -> Int {
   if @finished.size == 0 { @current.prescale } else { @finished[0].prescale }
 }
 
+pub spec fn Line.tallies(self, first: Int, last: Int) -> [Tally] {
+  require 0 <= first <= last <= @finished.size
+
+  (@finished + [@current])[first..last + 1]
+}
+
 pub spec fn Line.candidates_since_reset(self) -> Int {
   candidates_carried(@finished, @current.prescale) + @current.candidates
 }
@@ -218,6 +244,26 @@ pub spec fn Line.is_in_same_block(self, before: Line) -> Bool {
     and @finished == before.finished
     and @current.prescale == before.current.prescale
     and @next_prescale == before.next_prescale
+}
+
+// What the line will do with its next candidate.
+pub spec fn Line.next_verdict(self) -> Verdict {
+  if @counter.value == @counter.prescale - 1 {
+    :accepted
+  } else if @is_bypassed {
+    :bypassed
+  } else {
+    :vetoed
+  }
+}
+
+// This is `before` after one more candidate.
+pub spec fn Line.has_taken(self, before: Line, event: u64) -> Bool {
+  @is_in_same_block(before)
+    and @counter.value
+      == (if before.next_verdict() == :accepted { 0 } else { before.counter.value + 1 })
+    and @current.candidates == before.current.candidates + 1
+    and @current.kept == before.current.kept + kept_for(event, before.next_verdict())
 }
 
 // The two differ only in the prescale that's waiting for the next block.

@@ -13,10 +13,10 @@ part events, menu, record, report
 
 import json { Json }
 import ./counter
-import ./decision
-import ./event_tally
-import ./line as trigger_line { kept_for }
-import ./tally { obey_rules }
+import ./decision { in_menu_order, verdict_among }
+import ./event_tally { SavedEventTally, share_of }
+import ./line as trigger_line { SavedLine, kept_for }
+import ./tally { obey_rules, subsequence_of_longer }
 
 pub type Count = counter.Count
 pub type Counter = counter.Counter
@@ -97,6 +97,18 @@ pub type Run {
   claim every line in @lines { line.finished.size == @block }
   claim @event_tallies.size == @block + 1
 
+  // Whole events never contradict the lines' tallies, so a run's own record always replays.
+  claim every events in @event_tallies { events.is_possible_with(@lines.size) }
+  claim every number, line in @lines { @event_tallies[@block].agrees_with(number, line.current) }
+  claim every number, line in @lines {
+    every block, tally in line.finished { @event_tallies[block].agrees_with(number, tally) }
+  }
+
+  // Offers to a single line aren't whole events.
+  claim every pub method except [offer_event, offer_events, next_block] {
+    @event_tallies == old @event_tallies
+  }
+
   // A change of prescale never takes effect in the middle of a block.
   claim every pub method except [next_block] {
     @block == old @block and @lines.size == old @lines.size and every number, line in @lines {
@@ -112,6 +124,7 @@ pub Run is Equal
 // Starts a run at block 0.
 pub fn Run.new(take menu: Menu) -> Run {
   claim result.menu == menu and result.block == 0
+  claim result.event_tallies == [EventTally.new()]
   claim every line in result.lines {
     line.current.candidates == 0 and line.next_prescale == line.current.prescale
   }
@@ -145,7 +158,14 @@ pub fn Run.offer(edit self, line: Int, event: u64) -> Verdict fails Problem {
   }
 
   @check_room(line, 1)
-  @lines[line].offer(event)
+  spec before = @lines[line].current.kept
+  verdict = @lines[line].offer(event)
+  proof subsequence_of_longer(
+    share_of(@event_tallies[@block].kept, line),
+    before,
+    kept_for(event, verdict),
+  )
+  verdict
 }
 
 // Offers candidates to a line in order, and returns those that it kept. The time that it takes
@@ -178,11 +198,18 @@ pub fn Run.offer_batch(edit self, line: Int, events: [u64]) -> List<Kept> fails 
         == @lines[line].current.kept + Run.offer_each.after(i).kept
   }
 
+  spec before = @lines[line].current.kept
   @lines[line].offer_batch(events)
 
   // So the two end alike. Without these steps, the search takes about twice as long.
   prove @lines[line] == Run.offer_each.after(events.size).self.lines[line]
   prove @lines == Run.offer_each.after(events.size).self.lines
+
+  proof subsequence_of_longer(
+    share_of(@event_tallies[@block].kept, line),
+    before,
+    @lines[line].current.kept[kept_before..],
+  )
 
   copy @lines[line].current.kept[kept_before..]
 }
@@ -231,6 +258,7 @@ pub fn Run.schedule(edit self, prescales: [Prescale]) fails Problem {
 pub fn Run.next_block(edit self) {
   claim @block == old @block + 1 and @lines.size == old @lines.size
   claim every number, line in @lines { line.follows(old @lines[number]) }
+  claim @event_tallies == old @event_tallies + [EventTally.new()]
 
   for edit line in @lines { line.next_block() }
   @event_tallies.push(EventTally.new())

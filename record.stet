@@ -12,6 +12,9 @@ pub Record is Json
 
 // Makes the record of a run that had no whole events, such as one saved before there were any.
 pub fn Record.of_lines(take lines: List<LineRecord>) -> Record {
+  claim result.lines == lines and every tally in result.event_tallies { tally == EventTally.new() }
+  claim if lines.size > 0 { result.event_tallies.size == lines[0].blocks.size }
+
   blocks = if lines.is_empty() { 0 } else { lines[0].blocks.size }
   Record { lines, event_tallies: List.filled(blocks, EventTally.new()) }
 }
@@ -20,25 +23,39 @@ const record_version = 2
 
 // A record as it's saved. One from before whole events has only its lines. The version is there so
 // that a newer one can't pass for that by losing its event tallies.
-pub data SavedRecord { version: Int?, lines: List<LineRecord>, event_tallies: List<EventTally>? }
+//
+// It holds the tallies' saved forms, since the proof that JSON reads back can't see through one
+// stand-in inside another.
+internal data SavedRecord {
+  version: Int?,
+  lines: List<SavedLine>,
+  event_tallies: List<SavedEventTally>?,
+}
 
 pub Record is StandIn {
   fn stand_in(self) -> SavedRecord {
-    SavedRecord { version: record_version, lines: @lines, event_tallies: @event_tallies }
+    SavedRecord {
+      version: record_version,
+      lines: @lines.map(line => line.saved()),
+      event_tallies: @event_tallies.map(tally => tally.stand_in()),
+    }
   }
 
   rejection = "must have both version 2 and event_tallies, or neither"
 
   fn from_stand_in(take saved: SavedRecord) -> Record? {
-    if saved.version is none and saved.event_tallies is none { return Record.of_lines(saved.lines) }
+    lines = saved.lines.map(line => line.loaded())
+    if saved.version is none and saved.event_tallies is none { return Record.of_lines(lines) }
     if saved.version != record_version { return none }
-    Record { lines: saved.lines, event_tallies: try saved.event_tallies }
+    event_tallies =
+      (try saved.event_tallies).map(tally => EventTally.new(tally.offered, tally.kept))
+    Record { lines, event_tallies }
   }
 }
 
 // Returns a copy of what the run has done so far, including the block that's still open.
 pub fn Run.record(self) -> Record {
-  claim result.lines.size == @lines.size
+  claim result.lines.size == @lines.size and result.event_tallies == @event_tallies
   claim every number, line in @lines { line.is_recorded_by(result.lines[number]) }
 
   Record { lines: @lines.map(line => line.record()), event_tallies: @event_tallies }
@@ -52,6 +69,7 @@ pub fn Run.replay(take menu: Menu, record: Record) -> Run fails Problem {
   claim if fails problem { record.has_problem(problem, menu) }
   claim if succeeds {
     result.menu == menu
+      and result.event_tallies == record.event_tallies
       and result.lines.size == record.lines.size
       and every number, line in result.lines { line.is_recorded_by(record.lines[number]) }
   }
@@ -96,6 +114,7 @@ fn Menu.matches(self, number: Size, recorded: LineRecord) -> Bool {
 // tally, and events that fired no line could have made up the count that was offered.
 fn Record.events_agree_with_lines(self, block: Size) -> Bool {
   require block < @event_tallies.size, every line in @lines { block < line.blocks.size }
+  claim result == @are_events_possible(block)
 
   shares = @event_tallies[block].shares(@lines.size) else return false
   for number, line in @lines {
@@ -109,6 +128,16 @@ pub spec fn Record.is_possible_under(self, menu: Menu) -> Bool {
   @lines.size == menu.lines.size
     and every number in 0..@lines.size { @is_line_possible(menu, number) }
     and @event_tallies.size == @lines[0].blocks.size
+    and every block in 0..@event_tallies.size { @are_events_possible(block) }
+}
+
+spec fn Record.are_events_possible(self, block: Int) -> Bool {
+  require 0 <= block < @event_tallies.size
+
+  events = @event_tallies[block]
+  events.is_possible_with(@lines.size) and every number, line in @lines {
+    block < line.blocks.size and events.agrees_with(number, line.blocks[block])
+  }
 }
 
 spec fn Record.is_line_possible(self, menu: Menu, number: Int) -> Bool {
@@ -137,6 +166,8 @@ pub spec fn Record.has_problem(self, problem: Problem, menu: Menu) -> Bool {
       and blocks == @lines[0].blocks.size
       and tallies == @event_tallies.size
       and blocks != tallies
+    :impossible_events(block) =>
+      0 <= block < @event_tallies.size and not @are_events_possible(block)
     else => false
   }
 }

@@ -88,8 +88,13 @@ internal fn Tally.agrees_with(self, edit counter: Counter, is_bypassed: Bool) ->
 
 // Whether the line kept all of these events, in this order. It may have kept others between them.
 internal fn Tally.includes(self, events: [Kept]) -> Bool {
+  claim result == is_subsequence(events, @kept)
+
   var left = events.size
-  for kept in reverse @kept {
+  for at, kept in reverse @kept {
+    invariant 0 <= left <= events.size
+    invariant is_subsequence(events[..left], @kept[..at]) == is_subsequence(events, @kept)
+
     if left > 0 and events[left - 1] == kept { left -= 1 }
   }
 
@@ -133,6 +138,15 @@ pub spec fn accepts_carried(blocks: [Tally], prescale: Int) -> Int {
   accepts_carried(blocks[..blocks.size - 1], prescale) + last.accepted()
 }
 
+// Leaving out some of the whole's events, or none, gives the part.
+pub spec fn is_subsequence(part: [Kept], whole: [Kept]) -> Bool {
+  decreases whole.size
+
+  wanted = part.last() else return true
+  last = whole.last() else return false
+  is_subsequence(if wanted == last { part[..part.size - 1] } else { part }, whole[..whole.size - 1])
+}
+
 // The rules for one block, given only the counter's value when it began.
 spec fn Tally.fits_counter(self, value: Int, is_bypassed: Bool) -> Bool {
   @accepted() == (value + @candidates) / @prescale
@@ -153,4 +167,28 @@ internal proof fn counter_is_enough(tally: Tally, earlier: [Tally], is_bypassed:
     == tally.fits_counter(carried % tally.prescale, is_bypassed)
 
   prove accepts_carried(earlier, tally.prescale) == carried / tally.prescale
+}
+
+// Single offers add to a line's tally, and can't take away the whole events that are in it.
+internal proof fn subsequence_of_longer(part: [Kept], whole: [Kept], more: [Kept]) {
+  require is_subsequence(part, whole)
+  claim is_subsequence(part, whole + more)
+  decreases more.size
+
+  last = more.last() else return
+  subsequence_of_longer(part, whole, more[..more.size - 1])
+  shorter_subsequence(part, whole + more[..more.size - 1])
+}
+
+proof fn shorter_subsequence(part: [Kept], whole: [Kept]) {
+  claim if part.size > 0 and is_subsequence(part, whole) {
+    is_subsequence(part[..part.size - 1], whole)
+  }
+
+  decreases whole.size
+
+  if part.size > 0 and whole.size > 0 {
+    shorter_subsequence(part, whole[..whole.size - 1])
+    shorter_subsequence(part[..part.size - 1], whole[..whole.size - 1])
+  }
 }
