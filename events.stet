@@ -70,6 +70,11 @@ pub fn Run.offer_events(edit self, events: [Event]) -> List<Decision> fails Prob
   claim if fails { self == old self }
   claim if fails problem { @refuses_events(events, problem) }
   claim if succeeds { @has_counted(old self, events) }
+  claim if succeeds {
+    every number, line in @lines {
+      line.current.kept == old @lines[number].current.kept + share_of(result, number)
+    }
+  }
 
   // The plain version gets as far as the first event that the check refuses, and fails there too.
   prove every i in 0..=events.size {
@@ -104,6 +109,10 @@ pub fn Run.offer_events(edit self, events: [Event]) -> List<Decision> fails Prob
   var kept = List<Decision>()
   for at, event in events {
     invariant @has_counted(old self, events[..at])
+    invariant every number, line in @lines {
+      line.current.kept == old @lines[number].current.kept + share_of(kept, number)
+    }
+
     invariant self == Run.offer_each_event.after(at).trial
       and kept == Run.offer_each_event.after(at).kept
 

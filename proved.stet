@@ -3,7 +3,8 @@
 must be proved
 
 import json
-import ./prescale { Line, Menu, Prescale, Problem, Record, Run }
+import ./event_tally { share_of }
+import ./prescale { Decision, Event, Line, Menu, Prescale, Problem, Record, Run, Verdict }
 
 // Every run's record can be replayed, and gives back that very run.
 pub fn replay_own_record(run: Run) -> Run fails Problem {
@@ -61,7 +62,13 @@ pub proof fn kept_events_add_up(run: Run, line: Size, block: Int) {
 }
 
 // Anything that a caller can do to a run.
-pub type Call = offer(Int, u64) | batch(Int, List<u64>) | schedule(List<Prescale>) | next_block
+pub type Call =
+  | offer(Int, u64)
+  | batch(Int, List<u64>)
+  | whole_event(Event)
+  | whole_events(List<Event>)
+  | schedule(List<Prescale>)
+  | next_block
 
 // What a caller knows of one line from its own calls and their answers, without looking in the run.
 data Observed { prescale: Prescale, scheduled: Prescale, candidates: Int = 0, accepts: Int = 0 }
@@ -102,6 +109,17 @@ fn Observed.make_call(edit self, edit run: Run, line: Size, call: Call) {
       @candidates += events.size
       @accepts += kept.count(each => not each.is_bypassed)
     }
+    :whole_event(event) => {
+      decision = run.offer_event(event.number, event.fired) catch _ { return }
+      if event.fired.has(line) { @candidates += 1 }
+      if decision.is_accepted_by(line) { @accepts += 1 }
+    }
+    :whole_events(events) => {
+      kept = run.offer_events(events) catch _ { return }
+      proof accepts_in_share(kept, line)
+      @candidates += events.count(event => event.fired.has(line))
+      @accepts += kept.count(decision => decision.is_accepted_by(line))
+    }
     :schedule(prescales) => {
       run.schedule(prescales) catch _ { return }
       @scheduled = prescales[line]
@@ -115,9 +133,68 @@ fn Observed.make_call(edit self, edit run: Run, line: Size, call: Call) {
   }
 }
 
+proof fn accepts_in_share(decisions: [Decision], line: Int) {
+  claim share_of(decisions, line).count(each => not each.is_bypassed)
+    == decisions.count(decision => decision.is_accepted_by(line))
+}
+
 spec fn Observed.describes(self, line: Line) -> Bool {
   @prescale == line.current.prescale
     and @scheduled == line.next_prescale
     and @candidates == line.candidates_since_reset()
     and @accepts == line.accepted_since_reset()
+}
+
+// A whole event that isn't refused leaves every line as single offers would, in the caller's order.
+// Its verdict follows from theirs, and the menu counts it once.
+pub fn whole_event_is_its_single_offers(run: Run, event: u64, fired: [Int]) -> Bool fails Problem {
+  claim succeeds and result
+
+  var whole = copy run, singly = copy run
+  decision = whole.offer_event(event, fired) catch _ { return true }
+
+  var verdict = Verdict.vetoed
+  for at, line in fired {
+    // The lines that have had the event are as the whole event left them, and the rest as they
+    // were.
+    invariant singly.lines.size == run.lines.size
+    invariant every number in 0..run.lines.size {
+      singly.lines[number]
+        == if fired[..at].has(number) { whole.lines[number] } else { run.lines[number] }
+    }
+
+    invariant (verdict == :accepted)
+      == any each in fired[..at] { decision.verdict_on(each) == :accepted }
+    invariant (verdict == :vetoed)
+      == every each in fired[..at] { decision.verdict_on(each) == :vetoed }
+
+    prove fired.count_of(line) <= 1
+    prove not fired[..at].has(line)
+    on_line = singly.offer(line, event)
+    prove on_line == decision.verdict_on(line)
+    prove singly.lines[line] == whole.lines[line]
+    if on_line == :accepted or verdict == :vetoed { verdict = on_line }
+  }
+
+  prove whole.lines == singly.lines
+  prove every keeper in decision.kept_by {
+    decision.verdict_on(keeper.line) != :vetoed and fired.has(keeper.line)
+  }
+
+  prove if decision.kept_by.size > 0 { decision.verdict_on(decision.kept_by[0].line) != :vetoed }
+  prove (decision.verdict() == :vetoed) == (verdict == :vetoed)
+  prove every keeper in decision.kept_by {
+    keeper.is_bypassed or decision.verdict_on(keeper.line) == :accepted
+  }
+
+  prove (decision.verdict() == :accepted) == (verdict == :accepted)
+  prove decision.verdict() == verdict
+
+  before = run.event_tallies[run.block]
+  after = whole.event_tallies[run.block]
+  whole.lines == singly.lines
+    and decision.verdict() == verdict
+    and after.offered - before.offered == 1
+    and after.accepted() - before.accepted() == (if verdict == :accepted { 1 } else { 0 })
+    and after.bypassed() - before.bypassed() == (if verdict == :bypassed { 1 } else { 0 })
 }
