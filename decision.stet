@@ -39,10 +39,7 @@ internal fn Decision.is_kept_among(self, lines: Size) -> Bool {
   claim result == (@kept_by.size > 0 and in_menu_order(@kept_by, lines))
 
   var previous = -1
-  for at, keeper in @kept_by {
-    invariant in_menu_order(@kept_by[..at], lines)
-    invariant previous == if at == 0 { -1 } else { @kept_by[at - 1].line }
-
+  for keeper in @kept_by {
     if not (previous < keeper.line < lines) { return false }
     previous = keeper.line
   }

@@ -73,12 +73,8 @@ internal fn EventTally.shares(self, lines: Size) -> List<List<Kept>>? {
 
   var shares = List.filled(lines, List<Kept>())
   for at, decision in @kept {
-    invariant shares.size == lines
-    invariant every line in 0..lines { shares[line] == share_of(@kept[..at], line) }
-
     if not decision.is_kept_among(lines) { return none }
     for done, keeper in decision.kept_by {
-      invariant shares.size == lines
       invariant every line in 0..lines {
         shares[line]
           == share_of(@kept[..at], line)

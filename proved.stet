@@ -171,7 +171,6 @@ pub fn whole_event_is_its_single_offers(run: Run, event: u64, fired: [Int]) -> B
     invariant (verdict == :vetoed)
       == every each in fired[..at] { decision.verdict_on(each) == :vetoed }
 
-    prove fired.count_of(line) <= 1
     prove not fired[..at].has(line)
     on_line = singly.offer(line, event)
     prove on_line == decision.verdict_on(line)
@@ -221,11 +220,13 @@ pub fn bypass_changes_no_accept(
 
   var a = Run.new(menu), b = Run.new(twin)
   for step in steps {
+    // The two runs' counters stay in step, so the same lines accept each event in both.
     invariant a.lines.size == menu.lines.size and runs_accept_alike(a, b, line, other)
 
     take_step(edit a, edit b, step, line, other)
   }
 
+  // There's nothing to compare if a report is refused.
   report_alike(a, b, line, other, first, last) catch _ { true }
 }
 
@@ -308,6 +309,8 @@ fn offer_event_to_both(edit a: Run, edit b: Run, event: Event, line: Size, other
   prove every number in 0..a.lines.size { lines_accept_alike(a.lines[number], b.lines[number]) }
 }
 
+// The runs have the same counters and accepted counts, and agree on `line`'s unique count and on
+// its overlap with `other`.
 spec fn runs_accept_alike(a: Run, b: Run, line: Int, other: Int) -> Bool {
   a.block == b.block
     and a.lines.size == b.lines.size

@@ -106,11 +106,7 @@ fn Run.unique_counts(self, first: Size, last: Size) -> List<Count> fails Problem
   tallies = @event_tallies[first..last + 1]
   var counts = List<Count>.filled(@lines.size, 0)
   for at, tally in tallies {
-    invariant counts.size == @lines.size
-    invariant every line in 0..counts.size { counts[line] == unique_in(tallies[..at], line) }
-
     for done, kept in tally.kept {
-      invariant counts.size == @lines.size
       invariant every line in 0..counts.size {
         counts[line] == unique_in(tallies[..at], line) + unique_among(tally.kept[..done], line)
       }

@@ -92,7 +92,6 @@ internal fn Tally.includes(self, events: [Kept]) -> Bool {
 
   var left = events.size
   for at, kept in reverse @kept {
-    invariant 0 <= left <= events.size
     invariant is_subsequence(events[..left], @kept[..at]) == is_subsequence(events, @kept)
 
     if left > 0 and events[left - 1] == kept { left -= 1 }
