@@ -61,3 +61,7 @@ refused private-field 'run.block += 1'
 
 # Nor can it change a tally's events behind its running count.
 refused private-field 'var tally = copy line.current; tally.kept.clear()'
+refused private-field 'var tally = copy run.event_tallies[0]; tally.kept.clear()'
+
+# Nor can it change a run's count of whole events.
+refused private-field 'run.event_tallies[0].offered = 5'
