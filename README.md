@@ -35,16 +35,21 @@ demo/main.stet is a longer example. Build and run it with `stet build demo/main.
 | `Menu.new(lines)` | Lists the trigger lines, which are numbered from 0. A prescale is at least 1, so check one from outside with `Prescale.of(n)`. |
 | `run.offer(line, event)` | Offers one candidate, and returns `:accepted`, `:vetoed` or `:bypassed`. |
 | `run.offer_batch(line, events)` | Offers many, and returns those that were kept. Its time grows with the kept events alone. |
+| `run.offer_event(event, fired)` | Offers a whole event to the lines that it fired, and returns the menu's `Decision`. See [Whole events](#whole-events). |
+| `run.offer_events(events)` | Offers many, and returns the decisions on those that were kept. If one would be refused, they all are. |
 | `run.schedule(prescales)` | Sets every line's prescale for the next block. |
 | `run.next_block()` | Begins the next block. A line whose prescale changes is reset, and the others go on counting. So a line whose prescale always changes before its Nth candidate accepts nothing. |
 | `run.lines[line].tally(block)` | Gives that block's `prescale`, `candidates` and `kept` events, and the counts `accepted()` and `bypassed()`, which take constant time. |
-| `run.record()` | Returns the accept record: every tally so far, which can be saved as JSON. To load one from a format of your own, make its tallies with `Tally.new`. |
+| `run.event_tally(block)` | Gives that block's `kept` whole events, and the counts `offered`, `accepted()` and `bypassed()`, which take constant time. |
+| `run.report(first, last)` | Sums up a range of blocks, for the menu and for each line. |
+| `run.overlap(line, other, first, last)` | Counts the whole events that both lines accepted in that range. |
+| `run.record()` | Returns the accept record: every tally so far, which can be saved as JSON. To load one from a format of your own, make its tallies with `Tally.new` and `EventTally.new`, or use `Record.of_lines` if it has no whole events. |
 | `Run.replay(menu, record)` | Runs fresh counters over the record, and returns the run, which can go on. |
 | `Counter.new(prescale)` | Makes a counter by itself, for rates alone. `advance(k)` says in constant time how many of k candidates it accepts. |
 
-A call that's refused fails with a `Problem`, and changes nothing. A run holds about 9 bytes for each kept event, and nothing for a vetoed one. Each line also takes about 100 bytes a block, even an empty one, so 1,000 lines over 3,000 blocks need some 300 MB.
+A call that's refused fails with a `Problem`, and changes nothing. A run holds about 9 bytes for each kept event, and nothing for a vetoed one. Each line also takes about 100 bytes a block, even an empty one, so 1,000 lines over 3,000 blocks need some 300 MB. A kept whole event takes about 40 bytes, and 17 for each line that kept it.
 
-A replay refuses a record that no run of the menu could have made. It can't see a change that leaves the record possible, such as another event number, one more vetoed candidate, another waiting prescale or the loss of every line's last blocks. To find those, rerun the stream and compare the two records with `==`.
+A replay refuses a record that no run of the menu could have made, such as one whose whole events aren't in its lines' tallies. It can't see a change that leaves the record possible, such as another event number, one more vetoed candidate, another waiting prescale a lost whole event, which then passes for single offers, or the loss of the run's last blocks. To find those, rerun the stream and compare the two records with `==`. JSON that was saved before there were whole events still loads, as a run that had none.
 
 ## Calibration
 A bypassed line keeps every candidate. Its counter runs as usual, and each event that the prescale would have vetoed has `is_bypassed` set.
@@ -62,15 +67,48 @@ limits
   nobody may use physics/prescale.Menu.with_bypass
 ```
 
+## Whole events
+A collision often fires several lines, and is stored once if any of them keeps it. So adding up the lines' accepts overstates what the menu keeps. Offer whole events, and a report gives the true total and each line's share.
+
+```stet
+import physics/prescale { Menu, MenuLine, Run }
+
+fn main() {
+  menu = Menu.new([MenuLine { name: "muon", prescale: 10 }, MenuLine { name: "jet", prescale: 100 }])
+  muon = menu.line_number("muon")
+  jet = menu.line_number("jet")
+  var run = Run.new(menu)
+
+  for event in u64(1)..100_000 { _ = run.offer_event(event, [jet, muon]) }
+  decision = run.offer_event(100_000, [jet, muon])
+  Console.print("{decision.verdict()} by {decision.kept_by.map(each => each.line)}")  // accepted by [0, 1]
+
+  report = run.report(0, run.block)
+  Console.print("{report.accepted} of {report.offered}")  // 10000 of 100000
+  Console.print("{report.lines.map(line => line.accepted)}")  // [10000, 1000]
+  Console.print("{report.lines.map(line => line.unique)}")  // [9000, 0]
+  Console.print("{run.overlap(muon, jet, 0, run.block)}")  // 1000
+}
+```
+
+A whole event is one candidate on each line that it fired. Its `verdict()` is `:accepted` if any of them accepts it, else `:bypassed` if a bypassed line keeps it, and else `:vetoed`. `kept_by` lists the lines that kept it, in the menu's order, each with its own `is_bypassed`.
+
+A line's `unique` count is the whole events that it accepted and no other line did. Keeping an event by bypass isn't accepting it. Offers to a single line can be mixed in, and are in that line's `candidates`, `accepted` and `bypassed`, but aren't whole events.
+
 ## What's proved
 - Whatever calls are made, after k candidates on a line with prescale N, counted from its last reset and across blocks, exactly k / N (rounded down) have been accepted. They're the Nth, the 2Nth and so on.
 - A counter is always at least 0 and less than N.
 - A batch returns the same events, and leaves the same run, as its candidates offered one by one. The exception is a batch that would take a block's count past 2^63 - 1, which is refused whole.
 - A tally's `accepted()` and `bypassed()` are the numbers of its unflagged and flagged events.
+- A whole event leaves every line just as offering it to those lines singly would. It counts once for the menu, and is accepted exactly when one of its lines accepts it. Its decision lists just the lines that kept it, in the menu's order and with the right flags, and the open block holds it unless it was vetoed.
+- A whole event is refused exactly when it names an unknown line, names a line twice or would take a count past 2^63 - 1. A batch of them returns the same decisions, and leaves the same run, as one by one, or else is refused whole with the first refused event's reason.
+- Offers to a single line change no count or list of whole events.
+- A report's numbers are the sums of the range's tallies, and its unique counts and overlaps are those of the kept whole events. A report or an overlap is refused only for a bad range, an unknown line or a sum past 2^63 - 1.
+- If two menus differ only in bypass, the same offers, schedules and blocks give them the same accepted counts, unique counts and overlaps. That's proved for offers made one by one, which a batch is proved to equal.
 - No call but `next_block` changes the prescale that a line is using, and that one applies what was last scheduled.
 - A bypassed line keeps every candidate, and flags just those that its prescale vetoes. No other line keeps a vetoed event, and a menu that bans bypass has no bypassed line.
 - `Menu.new` bypasses nothing, and `with_bypass` changes only which lines are bypassed. A run, whether new or replayed, keeps the menu that it was given.
-- Every run's record, saved by `json.encode` and read by `json.decode_strict`, replays under its menu to that same run. A replay succeeds exactly when the record fits the menu and its tallies obey these rules.
+- Every run's record, saved by `json.encode` and read by `json.decode_strict`, replays under its menu to that same run. A replay succeeds exactly when the record fits the menu, its tallies obey these rules, and each block's whole events are well formed, no more than were offered, and in their lines' tallies in order.
 - A call that's refused changes nothing. Its `Problem` gives a true reason, with the right name, line, block or counts. If a record has several faults, the proof doesn't say which one is named.
 - Every call ends, and none panics, if its arguments are in their types' ranges and memory lasts.
 
@@ -82,8 +120,10 @@ The proofs assume the claims of Stet's standard library, such as those about JSO
 - **Only by tests:**
   - `with_bypass` is the only way into bypass, and a program's limits can ban it. Scripts see that programs which call it under the ban, decode a menu or write its fields don't compile. Another fails on any new public declaration that names a `Menu`, a `Run` or a `Line`, until someone has looked at it.
   - A menu bans bypass by default.
-  - A batch's time doesn't grow with the candidates that it vetoes. A script feeds one run 100 billion of them, under a time limit. Another sees that offering, scheduling, beginning a block and reading a count don't slow down as a run grows.
-  - JSON that's missing a field of the record is refused.
+  - A batch's time doesn't grow with the candidates that it vetoes. A script feeds one run 100 billion of them, under a time limit. Another sees that offering a candidate or a whole event, scheduling, beginning a block and reading a count don't slow down as a run grows.
+  - A whole event's time doesn't grow with the menu. A script offers them to a menu of 500,000 lines, and sees that 10 million events on 1,000 lines and their report take under 10 seconds.
+  - Some run could have made any whole events that a replay takes. A test tries every small record of a two-line menu.
+  - JSON that's missing a field of the record is refused, and JSON from before whole events loads.
   - The wording of each refusal, the names in a record's JSON, and the examples above.
 
 Tests also compare whole runs with a plain model. The figures for memory were measured by hand, and nothing checks them.

@@ -2,6 +2,7 @@
 //
 // A Run holds one counter for each line of a trigger menu. A line with prescale N accepts every Nth
 // candidate that it's offered, and new prescales take effect only when a luminosity block begins.
+// A whole event is offered to all the lines that it fired, and counts once for the menu.
 
 pub module
 
