@@ -203,7 +203,6 @@ pub fn Run.offer_batch(edit self, line: Int, events: [u64]) -> List<Kept> fails 
   @lines[line].offer_batch(events)
 
   // So the two end alike. Without these steps, the search takes about twice as long.
-  prove @lines[line] == Line.offer_each.given(old @lines[line], events).after(events.size).self
   prove @lines[line] == Run.offer_each.after(events.size).self.lines[line]
   prove @lines == Run.offer_each.after(events.size).self.lines
 
