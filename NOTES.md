@@ -1,7 +1,7 @@
 # Notes
 
 ## Open questions about the spec
-None.
+- Should a calibration record reopen without a menu? The ticket asks that a record reopen, and doesn't mention bypass. But that run would have bypassed lines with no call of `with_bypass`, even in a program that bans it, against rule 7. So `Run.reopen` refuses such a record, and it still needs `Run.replay` and its calibration menu. A second call that's marked as an opt-out could reopen it, but rule 7 would have to change, and so would each program that bans `with_bypass` by name.
 
 ## Rules that must always hold
 1. After k candidates on a line with prescale N, counted from its last reset, exactly k / N (rounded down) have been accepted: the Nth, the 2Nth, and so on.
@@ -10,17 +10,21 @@ None.
 4. A change of prescale never takes effect in the middle of a block.
 5. An event that the prescale vetoes is kept only on a bypassed line, and then it's flagged. A production menu that bans bypass never gets such an event.
 6. A rerun of the same run, or a replay of its record, keeps exactly the same events.
-7. `with_bypass` is the only way into bypass. So a menu, a run or a line can never be read from JSON or any other format.
+7. `with_bypass` is the only way into bypass. So a menu, a run or a line can never be read from JSON or any other format, except by reopening a record, which never gives a bypassed line.
 8. A call that's refused changes nothing, and its reason is true.
 9. A whole event counts once for the menu, and is accepted exactly when at least one of its lines accepts it.
 10. A whole event leaves every line just as offering it to those lines singly would.
 11. Bypass never changes an accepted count, a unique count or an overlap.
+12. A reopened run has the very record that it was reopened from.
+13. From then on, it keeps the same events as the saved run would have.
 
 ## Other rules
 - A line is reset when the run starts, and at a block boundary where its own prescale changes. Otherwise its counter carries over.
 - On a bypassed line, only the events that the prescale would have vetoed are flagged. Every Nth candidate is an ordinary accept.
 - There's no prescale of 0, so a line can't be switched off. A program that passes a 0 without `Prescale.of` panics.
 - A replay starts from the record alone, and needs no stream. A record has no checksum, so a replay only refuses one that no run could have made.
+- A record doesn't say whether its menu allowed bypass, so a reopened run's menu always bans it. If the saved run's menu allowed bypass and didn't use it, the two runs differ in that alone.
+- Reopening refuses a record for its menu first (no lines, or a repeated name), then for what a replay would refuse, and last, with `bypass_banned`, for having a bypassed line.
 - A menu needs at least one line, and its lines' names have to differ.
 - Event numbers are only labels. They may repeat or come in any order, and each one that's offered counts as a candidate. A whole event that's offered twice is two events.
 - If prescales are scheduled twice in one block, the later set wins. Scheduling the prescale that a line already has doesn't reset it.
