@@ -78,27 +78,36 @@ pub fn Run.replay(take menu: Menu, record: Record) -> Run fails Problem {
     fail :wrong_line_count(menu.lines.size, record.lines.size)
   }
 
-  blocks = record.lines[0].blocks.size
+  lines = record.replay_lines(menu)
+  record.check_events()
+  Run { menu, lines, block: record.event_tallies.size - 1, event_tallies: record.event_tallies }
+}
+
+// Replays each line in turn. If there's a menu, each has to match it too.
+fn Record.replay_lines(self, menu: read Menu?) -> List<Line> fails Problem {
   var lines = List<Line>()
-  for number, recorded in record.lines {
-    if recorded.blocks.is_empty() or recorded.blocks.size != blocks {
+  for number, recorded in @lines {
+    if recorded.blocks.is_empty() or recorded.blocks.size != @lines[0].blocks.size {
       fail :wrong_block_count(number)
     }
 
-    if not menu.matches(number, recorded) { fail :differs_from_menu(number) }
+    if menu is some(given) and not given.matches(number, recorded) {
+      fail :differs_from_menu(number)
+    }
+
     line = Line.replay(recorded) catch e { fail :impossible_tally(number, e.block) }
     lines.push(line)
   }
 
-  if record.event_tallies.size != blocks {
-    fail :wrong_event_tally_count(blocks, record.event_tallies.size)
-  }
+  lines
+}
 
+fn Record.check_events(self) fails Problem {
+  blocks = @lines[0].blocks.size
+  if @event_tallies.size != blocks { fail :wrong_event_tally_count(blocks, @event_tallies.size) }
   for block in 0..blocks {
-    if not record.events_agree_with_lines(block) { fail :impossible_events(block) }
+    if not @events_agree_with_lines(block) { fail :impossible_events(block) }
   }
-
-  Run { menu, lines, block: blocks - 1, event_tallies: record.event_tallies }
 }
 
 fn Menu.matches(self, number: Size, recorded: LineRecord) -> Bool {
