@@ -1,4 +1,4 @@
-// The accept record, and its replay.
+// The accept record, and how to get a run back from it.
 
 part of prescale
 
@@ -81,6 +81,23 @@ pub fn Run.replay(take menu: Menu, record: Record) -> Run fails Problem {
   lines = record.replay_lines(menu)
   record.check_events()
   Run { menu, lines, block: record.event_tallies.size - 1, event_tallies: record.event_tallies }
+}
+
+// Returns the run that made a record, with a menu that's made from the record and bans bypass. So a
+// calibration record is refused, and needs a replay under a menu from `with_bypass`.
+pub fn Run.reopen(record: Record) -> Run fails Problem {
+  menu = Menu.new(record.lines.map(line => menu_line_of(line)))
+  lines = record.replay_lines(none)
+  record.check_events()
+
+  // This comes last, so that a damaged record isn't taken for a calibration record.
+  if record.lines.any(line => line.is_bypassed) { fail :bypass_banned }
+  Run { menu, lines, block: record.event_tallies.size - 1, event_tallies: record.event_tallies }
+}
+
+// A line with no blocks is refused later, and until then only its name matters.
+fn menu_line_of(line: LineRecord) -> MenuLine {
+  MenuLine { name: line.name, prescale: line.blocks.first()?.prescale else line.next_prescale }
 }
 
 // Replays each line in turn. If there's a menu, each has to match it too.

@@ -35,6 +35,7 @@ pub restricted fn Menu.with_bypass(self, names: [Text]) -> Menu fails Problem { 
 pub fn Menu.line_number(self, name: Str) -> Size fails Problem
 pub fn Run.record(self) -> Record
 pub fn Run.replay(take menu: Menu, record: Record) -> Run fails Problem
+pub fn Run.reopen(record: Record) -> Run fails Problem
 pub fn Run.report(self, first: Int, last: Int) -> Report fails Problem
 pub fn Run.overlap(self, line: Int, other: Int, first: Int, last: Int) -> Count fails Problem
 pub type Line {

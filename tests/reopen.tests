@@ -1,0 +1,127 @@
+// Reopening a run from its record alone.
+
+import json
+import prescale { Decision, Menu, MenuLine, Record, Run, Tally }
+import ./sample { accepted_by, counts_in, jet, met, mu, offer_six, run_of_two_blocks, three_lines }
+
+fn run_a() -> Run {
+  var run = Run.new(Menu.new(three_lines().lines))
+  _ = offer_six(edit run)
+  run
+}
+
+// Ends in block 1, where jet has a new prescale and mu has one waiting.
+fn run_a_continued() -> Run {
+  var run = run_a()
+  run.schedule([2, 5, 1])
+  run.next_block()
+  for event in u64(7)..=9 { _ = run.offer(jet, event) }
+  run.schedule([4, 5, 1])
+  _ = run.offer(mu, 10)
+  run
+}
+
+test "a saved record reopens to an equal run, which can go on" {
+  var run = Run.reopen(json.decode_strict<Record>(json.encode(run_a().record())))
+  expect run == run_a()
+  expect run.menu.line_number("jet") == 1
+  expect counts_in(run, 0) == (6, 3, 0)
+  expect run.report(0, 0).lines.map(line => line.unique) == [1, 0, 0]
+  expect run.offer_event(7, [mu, jet]).verdict() == :vetoed
+  expect run.offer_event(8, [mu, jet]).kept_by == [accepted_by(mu), accepted_by(jet)]
+}
+
+test "a reopened run has its open block, its counters and its waiting prescales" {
+  var run = Run.reopen(run_a_continued().record())
+  expect run.block == 1
+  expect run.menu.lines.map(line => line.prescale) == [2, 3, 1]
+  expect run.offer(mu, 11) == :accepted
+
+  run.next_block()
+  expect run.offer_event(12, [mu, jet]).verdict() == :vetoed
+  expect run.offer_event(13, [mu, jet]) == Decision { event: 13, kept_by: [accepted_by(jet)] }
+  expect run.offer_event(14, [mu, jet]).verdict() == :vetoed
+  expect run.offer_event(15, [mu, jet]) == Decision { event: 15, kept_by: [accepted_by(mu)] }
+
+  report = run.report(0, 2)
+  expect (report.offered, report.accepted) == (10, 5)
+  expect report.lines.map(line => line.candidates) == [10, 11, 2]
+  expect report.lines.map(line => line.accepted) == [4, 2, 2]
+  expect report.lines.map(line => line.unique) == [2, 1, 0]
+}
+
+test "a reopened run's menu starts a fresh run as the first one started" {
+  var fresh = Run.new(Run.reopen(run_a_continued().record()).menu)
+  _ = offer_six(edit fresh)
+  expect fresh == run_a()
+}
+
+test "an old record reopens as a run with no whole events" {
+  saved = `{"lines":[{"name":"jet","is_bypassed":false,"blocks":[{"prescale":3,`
+    + `"candidates":5,"kept":[{"event":3,"is_bypassed":false}]}],"next_prescale":3}]}`
+  var run = Run.reopen(json.decode_strict<Record>(saved))
+  expect run.menu.lines == [MenuLine { name: "jet", prescale: 3 }]
+  expect counts_in(run, 0) == (0, 0, 0)
+  expect run.offer_event(6, [0]).verdict() == :accepted
+}
+
+test "a record's lines have to make a menu" {
+  expect Run.reopen(json.decode_strict<Record>(`{"lines":[]}`)) fails :no_lines
+
+  var record = run_a().record()
+  record.lines[met].name = "mu"
+  expect Run.reopen(record) fails :duplicate_name("mu")
+  record.lines[met].name = "tau"
+  expect Run.reopen(record).menu.line_number("tau") == 2
+}
+
+test "a line with no blocks is refused as a replay refuses it" {
+  var record = run_a().record()
+  line = each(mu, jet, met)
+  record.lines[line].blocks.clear()
+  expect Run.reopen(record) fails :wrong_block_count(line)
+
+  // The menu's faults come first, since a replay can't begin without one.
+  record.lines[met].name = "mu"
+  expect Run.reopen(record) fails :duplicate_name("mu")
+}
+
+test "a tally that no counter could have made doesn't reopen" {
+  var record = run_a().record()
+  expect record.lines[jet].blocks[0].candidates == 4
+  record.lines[jet].blocks[0].candidates = 6
+  expect Run.reopen(record) fails :impossible_tally(jet, 0)
+
+  // A later line with no blocks doesn't hide it.
+  record.lines[met].blocks.clear()
+  expect Run.reopen(record) fails :impossible_tally(jet, 0)
+}
+
+test "whole events that contradict a line's tally don't reopen" {
+  var record = run_a().record()
+  edit tally = record.lines[jet].blocks[0]
+  var kept = copy tally.kept
+  expect kept[0].event == 3
+  kept[0].event = 33
+  tally = Tally.new(tally.prescale, tally.candidates, kept)
+  expect Run.reopen(record) fails :impossible_events(0)
+}
+
+test "a calibration record doesn't reopen, even if it has flagged nothing yet" {
+  menu = three_lines(bypassed: each(["mu"], ["jet"], ["met"], ["met", "mu", "jet"]))
+  expect Run.reopen(run_of_two_blocks(menu).record()) fails :bypass_banned
+  expect Run.reopen(Run.new(menu).record()) fails :bypass_banned
+}
+
+test "editing a record's flag for bypass is no way in or out" {
+  var record = run_of_two_blocks(three_lines(bypassed: each([], ["jet"]))).record()
+  record.lines[jet].is_bypassed = not record.lines[jet].is_bypassed
+  expect Run.reopen(record) fails :impossible_tally(jet, 0)
+}
+
+test "a reopened run's menu bans bypass, though the saved run's allowed it" {
+  saved = run_of_two_blocks(three_lines())
+  reopened = Run.reopen(saved.record())
+  expect saved.menu.allows_bypass and reopened.record() == saved.record()
+  expect reopened.menu.with_bypass(["jet"]) fails :bypass_banned
+}
