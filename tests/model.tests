@@ -21,6 +21,7 @@ type Step =
   | schedule(SmallPrescale, SmallPrescale)
   | next_block
   | save_and_replay
+  | save_and_reopen
 
 data Candidate { line: Int, block: Int, event: u64, verdict: Verdict }
 
@@ -216,6 +217,15 @@ test "a run agrees with the model" (
       }
       :save_and_replay =>
         run = Run.replay(menu, json.decode_strict<Record>(json.encode(run.record())))
+      :save_and_reopen => {
+        record = json.decode_strict<Record>(json.encode(run.record()))
+        if bypassed_line is none {
+          run = Run.reopen(record)
+          expect run.record() == record and run.menu.lines == menu.lines
+        } else {
+          expect Run.reopen(record) fails :bypass_banned
+        }
+      }
     }
 
     for line in 0..2 {

@@ -1,7 +1,7 @@
 // Reopening a run from its record alone.
 
 import json
-import prescale { Decision, Menu, MenuLine, Record, Run, Tally }
+import prescale { Decision, EventTally, Kept, Menu, MenuLine, Record, Run, Tally }
 import ./sample { accepted_by, counts_in, jet, met, mu, offer_six, run_of_two_blocks, three_lines }
 
 fn run_a() -> Run {
@@ -124,4 +124,86 @@ test "a reopened run's menu bans bypass, though the saved run's allowed it" {
   reopened = Run.reopen(saved.record())
   expect saved.menu.allows_bypass and reopened.record() == saved.record()
   expect reopened.menu.with_bypass(["jet"]) fails :bypass_banned
+}
+
+type LineNumber = Int where 0 <= it < 3
+
+type Damage =
+  | no_blocks(LineNumber)
+  | extra_block(LineNumber)
+  | more_candidates(LineNumber)
+  | other_events(LineNumber)
+  | flipped_bypass(LineNumber)
+  | no_event_tallies
+  | extra_event_tally
+
+fn damage_record(edit record: Record, damage: Damage) {
+  match damage {
+    :no_blocks(line) => record.lines[line].blocks.clear()
+    :extra_block(line) => record.lines[line].blocks.push(Tally.new(1))
+    :more_candidates(line) => {
+      for edit tally in record.lines[line].blocks { tally.candidates += 1 }
+    }
+    :other_events(line) => {
+      for edit tally in record.lines[line].blocks {
+        kept = tally.kept.map(each => Kept { ..each, event: 99 })
+        tally = Tally.new(tally.prescale, tally.candidates, kept)
+      }
+    }
+    :flipped_bypass(line) => record.lines[line].is_bypassed = not record.lines[line].is_bypassed
+    :no_event_tallies => record.event_tallies.clear()
+    :extra_event_tally => record.event_tallies.push(EventTally.new())
+  }
+}
+
+// The menu that a caller would type in for a record of the three lines.
+fn menu_for(record: Record) -> Menu {
+  three_lines(
+    record.lines.map(line => if line.blocks.is_empty() { 1 } else { line.blocks[0].prescale }),
+    record.lines.filter(line => line.is_bypassed).map(line => line.name),
+  )
+}
+
+fn all_damages() -> List<Damage> {
+  var damages: List<Damage> = [:no_event_tallies, :extra_event_tally]
+  for line in [mu, jet, met] {
+    damages.extend([
+      :no_blocks(line),
+      :extra_block(line),
+      :more_candidates(line),
+      :other_events(line),
+      :flipped_bypass(line),
+    ])
+  }
+
+  damages
+}
+
+fn expect_reopens_as_it_replays(record: Record) {
+  replayed = Run.replay(menu_for(record), record) catch problem {
+    expect Run.reopen(record) fails reason and reason == problem
+    return
+  }
+
+  if replayed.menu.bypassed.is_empty() {
+    expect Run.reopen(record).lines == replayed.lines and Run.reopen(record).record() == record
+  } else {
+    expect Run.reopen(record) fails :bypass_banned
+  }
+}
+
+test "a record with up to three faults is refused for the one that a replay names" {
+  sound = run_of_two_blocks(three_lines(bypassed: each([], ["jet"]))).record()
+  damages = all_damages()
+  for first in damages {
+    for second in damages {
+      for third in damages {
+        var record = copy sound
+        for damage in [first, second, third] {
+          damage_record(edit record, damage)
+          expect_reopens_as_it_replays(record)
+        }
+      }
+    }
+  }
 }
