@@ -86,6 +86,27 @@ pub fn Run.replay(take menu: Menu, record: Record) -> Run fails Problem {
 // Returns the run that made a record, with a menu that's made from the record and bans bypass. So a
 // calibration record is refused, and needs a replay under a menu from `with_bypass`.
 pub fn Run.reopen(record: Record) -> Run fails Problem {
+  claim succeeds == (record.is_possible() and not record.has_bypassed_line())
+  claim if fails problem { record.cannot_reopen_for(problem) }
+  claim if succeeds {
+    result.event_tallies == record.event_tallies
+      and result.lines.size == record.lines.size
+      and every number, line in result.lines { line.is_recorded_by(record.lines[number]) }
+  }
+
+  // The menu has the record's lines in order, each with its name and its prescale in block 0.
+  claim if succeeds {
+    result.menu.lines.size == record.lines.size and every number, line in result.menu.lines {
+      line.name == record.lines[number].name
+        and record.lines[number].blocks.first()?.prescale == line.prescale
+    }
+  }
+
+  // Whatever the record says, this is no way into bypass.
+  claim if succeeds {
+    not result.menu.allows_bypass and every line in result.lines { not line.is_bypassed }
+  }
+
   menu = Menu.new(record.lines.map(line => menu_line_of(line)))
   lines = record.replay_lines(none)
   record.check_events()
@@ -102,6 +123,20 @@ fn menu_line_of(line: LineRecord) -> MenuLine {
 
 // Replays each line in turn. If there's a menu, each has to match it too.
 fn Record.replay_lines(self, menu: read Menu?) -> List<Line> fails Problem {
+  proved require if menu is some(given) { given.lines.size == @lines.size }
+  claim succeeds == every number in 0..@lines.size {
+    if menu is some(given) { @is_line_possible(given, number) } else { @is_line_sound(number) }
+  }
+
+  claim if fails problem {
+    if menu is some(given) { @has_problem(problem, given) } else { @has_fault(problem) }
+  }
+
+  claim if succeeds {
+    result.size == @lines.size
+      and every number, line in result { line.is_recorded_by(@lines[number]) }
+  }
+
   var lines = List<Line>()
   for number, recorded in @lines {
     if recorded.blocks.is_empty() or recorded.blocks.size != @lines[0].blocks.size {
@@ -120,6 +155,10 @@ fn Record.replay_lines(self, menu: read Menu?) -> List<Line> fails Problem {
 }
 
 fn Record.check_events(self) fails Problem {
+  proved require @lines.size > 0, every line in @lines { line.blocks.size == @lines[0].blocks.size }
+  claim succeeds == @are_event_tallies_possible()
+  claim if fails problem { @has_fault(problem) }
+
   blocks = @lines[0].blocks.size
   if @event_tallies.size != blocks { fail :wrong_event_tally_count(blocks, @event_tallies.size) }
   for block in 0..blocks {
@@ -139,7 +178,7 @@ fn Menu.matches(self, number: Size, recorded: LineRecord) -> Bool {
 // Nothing more can be asked of whole events. Single offers could have made the rest of each line's
 // tally, and events that fired no line could have made up the count that was offered.
 fn Record.events_agree_with_lines(self, block: Size) -> Bool {
-  require block < @event_tallies.size, every line in @lines { block < line.blocks.size }
+  proved require block < @event_tallies.size, every line in @lines { block < line.blocks.size }
   claim result == @are_events_possible(block)
 
   shares = @event_tallies[block].shares(@lines.size) else return false
@@ -153,7 +192,30 @@ fn Record.events_agree_with_lines(self, block: Size) -> Bool {
 pub spec fn Record.is_possible_under(self, menu: Menu) -> Bool {
   @lines.size == menu.lines.size
     and every number in 0..@lines.size { @is_line_possible(menu, number) }
-    and @event_tallies.size == @lines[0].blocks.size
+    and @are_event_tallies_possible()
+}
+
+// A run of some menu could have made the record.
+pub spec fn Record.is_possible(self) -> Bool {
+  @makes_a_menu()
+    and (every number in 0..@lines.size { @is_line_sound(number) })
+    and @are_event_tallies_possible()
+}
+
+spec fn Record.makes_a_menu(self) -> Bool {
+  @lines.size > 0 and every i in 0..@lines.size {
+    every j in 0..i { @lines[i].name != @lines[j].name }
+  }
+}
+
+pub spec fn Record.has_bypassed_line(self) -> Bool {
+  any line in @lines { line.is_bypassed }
+}
+
+spec fn Record.are_event_tallies_possible(self) -> Bool {
+  require @lines.size > 0
+
+  @event_tallies.size == @lines[0].blocks.size
     and every block in 0..@event_tallies.size { @are_events_possible(block) }
 }
 
@@ -170,9 +232,17 @@ spec fn Record.is_line_possible(self, menu: Menu, number: Int) -> Bool {
   require 0 <= number < @lines.size
 
   line = @lines[number]
+  @is_line_sound(number)
+    and menu.describes(number, line.name, line.blocks[0].prescale, line.is_bypassed)
+}
+
+// All that's asked of a line, apart from matching a menu.
+spec fn Record.is_line_sound(self, number: Int) -> Bool {
+  require 0 <= number < @lines.size
+
+  line = @lines[number]
   line.blocks.size > 0
     and line.blocks.size == @lines[0].blocks.size
-    and menu.describes(number, line.name, line.blocks[0].prescale, line.is_bypassed)
     and obey_rules(line.blocks, line.is_bypassed)
 }
 
@@ -181,11 +251,28 @@ pub spec fn Record.has_problem(self, problem: Problem, menu: Menu) -> Bool {
   match problem {
     :wrong_line_count(in_menu, in_record) =>
       in_menu == menu.lines.size and in_record == @lines.size and in_menu != in_record
-    :wrong_block_count(number) => @lines.get(number) is some(line)
-      and (line.blocks.size == 0 or line.blocks.size != @lines[0].blocks.size)
     :differs_from_menu(number) => @lines.get(number) is some(line)
       and line.blocks.size > 0
       and not menu.describes(number, line.name, line.blocks[0].prescale, line.is_bypassed)
+    else => @has_fault(problem)
+  }
+}
+
+// What reopening's refusal says about the record is true.
+pub spec fn Record.cannot_reopen_for(self, problem: Problem) -> Bool {
+  match problem {
+    :no_lines => @lines.size == 0
+    :duplicate_name(name) => @lines.count(line => line.name == name) >= 2
+    :bypass_banned => @is_possible() and @has_bypassed_line()
+    else => @makes_a_menu() and @has_fault(problem)
+  }
+}
+
+// The record has this problem whatever the menu.
+spec fn Record.has_fault(self, problem: Problem) -> Bool {
+  match problem {
+    :wrong_block_count(number) => @lines.get(number) is some(line)
+      and (line.blocks.size == 0 or line.blocks.size != @lines[0].blocks.size)
     :impossible_tally(number, block) =>
       @lines.get(number) is some(line) and line.first_breaks_rules_in(block)
     :wrong_event_tally_count(blocks, tallies) => @lines.size > 0
