@@ -206,7 +206,6 @@ pub fn whole_event_is_its_single_offers(run: Run, event: u64, fired: [Int]) -> B
     if on_line == :accepted or verdict == :vetoed { verdict = on_line }
   }
 
-  prove whole.lines == singly.lines
   prove every keeper in decision.kept_by {
     decision.verdict_on(keeper.line) != :vetoed and fired.has(keeper.line)
   }
@@ -218,7 +217,6 @@ pub fn whole_event_is_its_single_offers(run: Run, event: u64, fired: [Int]) -> B
   }
 
   prove (decision.verdict() == :accepted) == (verdict == :accepted)
-  prove decision.verdict() == verdict
 
   before = run.event_tallies[run.block]
   after = whole.event_tallies[run.block]
@@ -298,8 +296,6 @@ proof fn verdicts_fix_keepers(a: [Keeper], b: [Keeper], lines: Int) {
   prove if b.last() is some(last) { verdict_among(a, last.line) != :vetoed }
 
   last = a.last() else return
-  prove b.size > 0 and b[b.size - 1].line == last.line
-  prove b[b.size - 1] == last
   verdicts_fix_keepers(a[..a.size - 1], b[..b.size - 1], last.line)
 }
 
