@@ -48,3 +48,7 @@ for ban in "$by_name" "$all"; do
   allowed 'Run.new(menu)' "$ban" vetoed
   banned 'Run.new(menu.with_bypass(["muon"]))' "$ban" Menu.with_bypass
 done
+
+# Reopening isn't a way into bypass, so a production program may use it.
+allowed 'Run.reopen(Run.new(menu).record())' "$by_name
+  $all" vetoed
