@@ -45,6 +45,7 @@ demo/main.stet is a longer example. Build and run it with `stet build demo/main.
 | `run.overlap(line, other, first, last)` | Counts the whole events that both lines accepted in that range. |
 | `run.record()` | Returns the accept record: every tally so far, which can be saved as JSON. To load one from a format of your own, make its tallies with `Tally.new` and `EventTally.new`, or use `Record.of_lines` if it has no whole events. |
 | `Run.replay(menu, record)` | Runs fresh counters over the record, and returns the run, which can go on. |
+| `Run.reopen(record)` | Does the same with no menu, by making one from the record. See [Reopening a run](#reopening-a-run). |
 | `Counter.new(prescale)` | Makes a counter by itself, for rates alone. `advance(k)` says in constant time how many of k candidates it accepts. |
 
 A call that's refused fails with a `Problem`, and changes nothing. A run holds about 9 bytes for each kept event, and nothing for a vetoed one. Each line also takes about 100 bytes a block, even an empty one, so 1,000 lines over 3,000 blocks need some 300 MB. A kept whole event takes about 40 bytes, and 17 for each line that kept it.
@@ -95,6 +96,32 @@ A whole event is one candidate on each line that it fired. Its `verdict()` is `:
 
 A line's `unique` count is the whole events that it accepted and no other line did. Keeping an event by bypass isn't accepting it. Offers to a single line can be mixed in, and are in that line's `candidates`, `accepted` and `bypassed`, but aren't whole events.
 
+## Reopening a run
+A record holds each line's name and starting prescale, so you don't need its menu to report on it or go on with it.
+
+```stet
+import json
+import physics/prescale { Menu, MenuLine, Record, Run }
+
+fn main() {
+  var first = Run.new(Menu.new([MenuLine { name: "jet", prescale: 3 }]))
+  _ = first.offer_batch(0, [1, 2, 3, 4, 5])
+  saved = json.encode(first.record())
+
+  var run = Run.reopen(json.decode_strict<Record>(saved))
+  jet = run.menu.line_number("jet")
+  Console.print("{run.report(0, run.block).lines[jet].accepted}")  // 1
+  Console.print("{run.offer(jet, 6)}")  // accepted
+
+  fresh = Run.new(run.menu)
+  Console.print("{fresh.lines[jet].current.prescale}")  // 3
+}
+```
+
+`run.menu` has the record's lines in order, each with its prescale in block 0. A record is refused if its lines can't make a menu, or for what a replay would refuse. With no menu to compare it with, a changed name goes unnoticed, so use `Run.replay` if you know which menu to expect.
+
+The menu always bans bypass. So a calibration record is refused with `:bypass_banned`, and needs `Run.replay` and a menu from `with_bypass`. You can build that menu from `record.lines`.
+
 ## What's proved
 - Whatever calls are made, after k candidates on a line with prescale N, counted from its last reset and across blocks, exactly k / N (rounded down) have been accepted. They're the Nth, the 2Nth and so on.
 - A counter is always at least 0 and less than N.
@@ -109,6 +136,8 @@ A line's `unique` count is the whole events that it accepted and no other line d
 - A bypassed line keeps every candidate, and flags just those that its prescale vetoes. No other line keeps a vetoed event, and a menu that bans bypass has no bypassed line.
 - `Menu.new` bypasses nothing, and `with_bypass` changes only which lines are bypassed. A run, whether new or replayed, keeps the menu that it was given.
 - Every run's record, saved by `json.encode` and read by `json.decode_strict`, replays under its menu to that same run. A replay succeeds exactly when the record fits the menu, its tallies obey these rules, and each block's whole events are well formed, no more than were offered, and in their lines' tallies in order.
+- A record reopens exactly when it has at least one line, no name twice and no bypassed line, and passes a replay's checks of its tallies and whole events. The run has that very record. Its menu has the record's names and block 0 prescales in order, and bans bypass.
+- Every run with no bypassed line reopens from its saved JSON to the same lines, block and whole events, and to an equal run if its menu bans bypass. The same offers, schedules and blocks then give both runs the same record. That's proved for offers made one by one, which a batch is proved to equal.
 - A call that's refused changes nothing. Its `Problem` gives a true reason, with the right name, line, block or counts. If a record has several faults, the proof doesn't say which one is named.
 - Every call ends, and none panics, if its arguments are in their types' ranges and memory lasts.
 
@@ -122,8 +151,10 @@ The proofs assume the claims of Stet's standard library, such as those about JSO
   - A menu bans bypass by default.
   - A batch's time doesn't grow with the candidates that it vetoes. A script feeds one run 100 billion of them, under a time limit. Another sees that offering a candidate or a whole event, scheduling, beginning a block and reading a count don't slow down as a run grows.
   - A whole event's time doesn't grow with the menu. A script offers them to a menu of 500,000 lines, and sees that 10 million events on 1,000 lines and their report take under 10 seconds.
+  - Reopening a record that has several faults names the one that a replay would.
+  - A record of 100,000 lines reopens in under 10 seconds.
   - Some run could have made any whole events that a replay takes. A test tries every small record of a two-line menu.
   - JSON that's missing a field of the record is refused, and JSON from before whole events loads.
   - The wording of each refusal, the names in a record's JSON, and the examples above.
 
-Tests also compare whole runs with a plain model. The figures for memory were measured by hand, and nothing checks them.
+Tests also compare whole runs with a plain model. The figures for memory were measured by hand, and nothing checks them. The same goes for reopening's time, which is about that of `Menu.new` and a replay.

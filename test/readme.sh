@@ -1,5 +1,5 @@
 #!/bin/sh
-# Runs README.md's three examples as a user would, and sees that they print what their comments say.
+# Runs README.md's four examples as a user would, and sees that they print what their comments say.
 set -e
 
 package=$PWD
@@ -29,6 +29,7 @@ run() {
 
 example 1 | run
 example 3 | run
+example 4 | run
 
 # The second is only the body of a main.
 {
