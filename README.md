@@ -50,7 +50,7 @@ demo/main.stet is a longer example. Build and run it with `stet build demo/main.
 
 A call that's refused fails with a `Problem`, and changes nothing. A run holds about 9 bytes for each kept event, and nothing for a vetoed one. Each line also takes about 100 bytes a block, even an empty one, so 1,000 lines over 3,000 blocks need some 300 MB. A kept whole event takes about 40 bytes, and 17 for each line that kept it.
 
-A replay refuses a record that no run of the menu could have made, such as one whose whole events aren't in its lines' tallies. It can't see a change that leaves the record possible, such as another event number, one more vetoed candidate, another waiting prescale a lost whole event, which then passes for single offers, or the loss of the run's last blocks. To find those, rerun the stream and compare the two records with `==`. JSON that was saved before there were whole events still loads, as a run that had none.
+A replay refuses a record that no run of the menu could have made, such as one whose whole events aren't in its lines' tallies. It can't see a change that leaves the record possible, such as another event number, one more vetoed candidate, another waiting prescale, the loss of the run's last blocks, or a lost whole event, which then passes for single offers. To find those, rerun the stream and compare the two records with `==`. JSON that was saved before there were whole events still loads, as a run that had none.
 
 ## Calibration
 A bypassed line keeps every candidate. Its counter runs as usual, and each event that the prescale would have vetoed has `is_bypassed` set.
@@ -118,30 +118,43 @@ fn main() {
 }
 ```
 
-`run.menu` has the record's lines in order, each with its prescale in block 0. A record is refused if its lines can't make a menu, or for what a replay would refuse. With no menu to compare it with, a changed name goes unnoticed, so use `Run.replay` if you know which menu to expect.
+`run.menu` has the record's lines in order, each with its prescale in block 0. A record is refused if its lines can't make a menu, or for what a replay would refuse. With no menu to compare it with, a changed name goes unnoticed, and so may a changed starting prescale or a line that's lost or moved. So use `Run.replay` if you know which menu to expect.
 
 The menu always bans bypass. So a calibration record is refused with `:bypass_banned`, and needs `Run.replay` and a menu from `with_bypass`. You can build that menu from `record.lines`.
 
 ## What's proved
-- Whatever calls are made, after k candidates on a line with prescale N, counted from its last reset and across blocks, exactly k / N (rounded down) have been accepted. They're the Nth, the 2Nth and so on.
+**Counters and blocks**
+- Whatever calls are made, a line with prescale N has accepted exactly k / N (rounded down) of the k candidates since its last reset, even across blocks. They're the Nth, the 2Nth and so on.
 - A counter is always at least 0 and less than N.
 - A batch returns the same events, and leaves the same run, as its candidates offered one by one. The exception is a batch that would take a block's count past 2^63 - 1, which is refused whole.
+- No call but `next_block` changes the prescale that a line is using, and that one applies what was last scheduled.
 - A tally's `accepted()` and `bypassed()` are the numbers of its unflagged and flagged events.
-- A whole event leaves every line just as offering it to those lines singly would. It counts once for the menu, and is accepted exactly when one of its lines accepts it. Its decision lists just the lines that kept it, in the menu's order and with the right flags, and the open block holds it unless it was vetoed.
-- A whole event is refused exactly when it names an unknown line, names a line twice or would take a count past 2^63 - 1. A batch of them returns the same decisions, and leaves the same run, as one by one, or else is refused whole with the first refused event's reason.
+
+**Whole events and reports**
+- A whole event leaves every line just as offering it to those lines singly would. It counts once for the menu, and is accepted exactly when one of its lines accepts it.
+- Its decision lists just the lines that kept it, in the menu's order and with the right flags. The open block holds that decision, unless the event was vetoed. Looking the block up with `event_tally` is only tested.
+- A whole event is refused exactly when it names an unknown line, names a line twice or would take a count past 2^63 - 1.
+- A batch of whole events returns the same kept decisions, and leaves the same run, as one by one. If any would be refused, the whole batch is, with the first one's reason.
 - Offers to a single line change no count or list of whole events.
 - A report's numbers are the sums of the range's tallies, and its unique counts and overlaps are those of the kept whole events. A report or an overlap is refused only for a bad range, an unknown line or a sum past 2^63 - 1.
-- If two menus differ only in bypass, the same offers, schedules and blocks give them the same accepted counts, unique counts and overlaps. That's proved for offers made one by one, which a batch is proved to equal.
-- No call but `next_block` changes the prescale that a line is using, and that one applies what was last scheduled.
+
+**Bypass**
 - A bypassed line keeps every candidate, and flags just those that its prescale vetoes. No other line keeps a vetoed event, and a menu that bans bypass has no bypassed line.
+- If two menus differ only in bypass, the same offers, schedules and blocks give them the same accepted counts, unique counts and overlaps.
 - `Menu.new` bypasses nothing, and `with_bypass` changes only which lines are bypassed. A run, whether new or replayed, keeps the menu that it was given.
-- Every run's record, saved by `json.encode` and read by `json.decode_strict`, replays under its menu to that same run. A replay succeeds exactly when the record fits the menu, its tallies obey these rules, and each block's whole events are well formed, no more than were offered, and in their lines' tallies in order.
-- A record reopens exactly when it has at least one line, no name twice and no bypassed line, and passes a replay's checks of its tallies and whole events. The run has that very record. Its menu has the record's names and block 0 prescales in order, and bans bypass.
-- Every run with no bypassed line reopens from its saved JSON to the same lines, block and whole events, and to an equal run if its menu bans bypass. The same offers, schedules and blocks then give both runs the same record. That's proved for offers made one by one, which a batch is proved to equal.
-- A call that's refused changes nothing. Its `Problem` gives a true reason, with the right name, line, block or counts. If a record has several faults, the proof doesn't say which one is named.
+
+**Records**
+- Every run's record, saved by `json.encode` and read by `json.decode_strict`, replays under its menu to that same run.
+- A record replays exactly when it matches the menu and is consistent. Consistent means that every line and the whole events cover the same blocks, and each tally obeys the rules above. Also, a block keeps no more whole events than it was offered, and each one lists its lines in the menu's order and is in those lines' tallies, in order. A damaged record can still be consistent.
+- A record reopens exactly when it's consistent, and has at least one line, no name twice and no bypassed line. The run has that very record. Its menu has the record's names and block 0 prescales in order, and bans bypass.
+- Every run with no bypassed line reopens from its saved JSON to the same lines, block and whole events, and to an equal run if its menu bans bypass. The same offers, schedules and blocks then give both runs the same record.
+
+**Refusals**
+- A call that's refused changes nothing. Its `Problem` gives a true reason, with the right name, line, block or counts.
+- For a damaged record, that's only proved to be a place where the record disagrees with itself or the menu, and the damage may be elsewhere. If line 0 alone has lost its last block, line 1 is named. A wrong count in one block may show up in a later one. With several faults, the proof doesn't say which is named.
 - Every call ends, and none panics, if its arguments are in their types' ranges and memory lasts.
 
-The proofs assume the claims of Stet's standard library, such as those about JSON. They stop at the package's calls, so they don't cover your stream of candidates, or the file that holds a record.
+The two rules that give two runs "the same offers" are proved for offers made one by one, which a batch is proved to equal. The proofs assume the claims of Stet's standard library, such as those about JSON. They stop at the package's calls, so they don't cover your stream of candidates, or the file that holds a record.
 
 ## What's checked in other ways
 - **By the compiler:** the package uses no clock, random numbers or other input, so the same calls always give the same answers.
