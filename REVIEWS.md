@@ -29,3 +29,22 @@ All of it went through programs that added the package, and that aren't committe
 - Counts at 2^63 - 1 were tried on lines, whole events, batches, reports and `Counter.advance`.
 - Under the ban, no way into bypass built: a direct call (also by `--dev` and `stet run`), a constant, a default, a stored function, a `text` method, JSON for a menu or for a type that holds one, or importing a private module.
 - A 540 MB record of 5 million whole events loaded and reopened in 1.6 s. A run of a million blocks reopened in 1.3 s, and 200,000 lines with no bypass in 0.7 s. README.md's figures for memory held.
+
+## 2027-01-07, second review, at 31012c2
+No new bug. The code hasn't changed since the review above, so its bug and its six items are still open.
+
+### For the owner to decide
+Each of these was seen. None breaks a rule in SPEC.md, README.md or NOTES.md, but each could hurt a user.
+1. **A program that saved its records in Stet's binary format no longer builds.** `data Save is Bytes { record: Record }` built, saved and replayed before whole events (87e50ae). Since b4eb02e it fails with `unmet-trait`, and the error asks for a line in the package, which the caller can't add. README.md only promises JSON, but the ticket on whole events said "Records saved before this change still load". Nothing is lost: the old files reopen if the caller declares their own copies of the old types, and converts them with `Tally.new` and `Record.of_lines`. Files from the first two tickets (127589b, cd69a48) were already unreadable as that `Save` at 87e50ae.
+2. **A table of every pair's overlap takes minutes.** A menu of 500 lines, all with prescale 20, was offered 4 million events in 1,000 blocks, each firing five lines, and kept 904,564. The run took 0.5 s and its report 13 ms. Calling `overlap` for all 124,750 pairs took 12 minutes, where a caller's own single pass over `event_tallies` made the table in 20 ms. The ticket only asks for one pair, which takes about 5 ms, but README.md doesn't say that each call reads every kept event in the range.
+3. **Upgrading stops a program that reads records with `json.decode_saved`,** if it ran `stet accept` before whole events. Its build fails with `old-bytes`, and asks the caller to vouch for the package's inner types, such as `SavedRecord` and `SavedLine`, or to give up the old data. The JSON itself still loads. Upgrading from d6b6190, after whole events, is clean.
+
+### What was tried
+All of it went through programs that added the package, and that aren't committed.
+- **Earlier versions.** Each of the four earlier tickets' last code wrote a production and a calibration record, with empty blocks, waiting prescales and event numbers up to 2^64 - 1. They made just two forms of JSON, and both load with the right counts.
+- **Records past 1, 2 and 4 GiB** were saved to a file, loaded and reopened to an equal run. The largest, 4.5 GB with 42 million whole events, took 14 s to load and reopen, and the program peaked at 14 GB.
+- **JSON as other tools write it.** Sorted keys, CR LF, a byte-order mark, escaped keys and a record inside a line's name all load. Other versions, a wrapped record, and a keeper's line at either end of Int are refused. Only plain `json.decode`, which README.md doesn't use, lost anything: with `version` and `event_tallies` both respelled, it gave a run with no whole events.
+- **The same answers everywhere.** 300 random runs, with prescales up to 2^63 - 1 and a replay every 50 calls, gave the same bytes from `stet build`, `--dev`, `tasks.map` and a caller's Python library. JavaScript and Wasm libraries build, but weren't run.
+- **The ban** holds when a second package calls `with_bypass`, even one that's granted it. Thirteen more tries at changing a run or a menu from outside, such as swapping its lines or editing a looked-up tally, didn't compile. Editing a record leaves its run alone.
+- **Times.** Tiny batches and refused calls stay fast on a long run. One event that fires a million lines takes under 0.2 s, in each of five orders. Five million whole events and more single offers, all with one number, replay in 0.5 s.
+- **Shipping.** A caller's `stet release` under the ban passes, and so does its `stet prove deps`.
