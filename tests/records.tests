@@ -2,7 +2,7 @@
 
 import json
 import prescale { EventTally, Menu, MenuLine, Record, Run, Tally }
-import ./sample { accepted_by, counts_in, jet, met, mu, run_of_two_blocks, three_lines }
+import ./sample { accepted_by, counts_in, jet, met, mu, run_a, run_of_two_blocks, three_lines }
 
 test "a record with whole events replays to an equal run, which can go on" {
   menu = three_lines(bypassed: each([], ["jet"]))
@@ -47,6 +47,20 @@ test "a new record that has lost one of its new fields can't pass for an old one
   expect json.decode_strict<Record>(damaged) fails e
     and "{e}" == "must have both version 2 and event_tallies, or neither"
   expect json.try_decode<Record>(damaged) is none
+}
+
+test "a null in either of the new fields doesn't make a record an old one" {
+  lines = `"lines":` + json.encode(run_a().record().lines)
+  fields = each(`"event_tallies":null`, `"version":null`, `"version":null,"event_tallies":null`)
+  expect json.decode_strict<Record>("\{{lines},{fields}}") fails e
+    and "{e}" == "must have both version 2 and event_tallies, or neither"
+
+  old_report = Run.reopen(json.decode_strict<Record>("\{{lines}}")).report(0, 0)
+  expect old_report.offered == 0
+  expect (old_report.lines[jet].candidates, old_report.lines[jet].accepted) == (4, 1)
+
+  report = Run.reopen(json.decode_strict<Record>(json.encode(run_a().record()))).report(0, 0)
+  expect (report.accepted, report.offered) == (3, 6)
 }
 
 test "a record needs whole events for each of its blocks, and no more" {

@@ -2,12 +2,8 @@
 
 import json
 import prescale { Decision, EventTally, Kept, Menu, MenuLine, Record, Run, Tally }
-import ./sample { accepted_by, counts_in, jet, met, mu, offer_six, run_of_two_blocks, three_lines }
-
-fn run_a() -> Run {
-  var run = Run.new(Menu.new(three_lines().lines))
-  _ = offer_six(edit run)
-  run
+import ./sample {
+  accepted_by, counts_in, jet, met, mu, offer_six, run_a, run_of_two_blocks, three_lines,
 }
 
 // Ends in block 1, where jet has a new prescale and mu has one waiting.

@@ -30,6 +30,13 @@ pub fn offer_six(edit run: Run) -> List<Decision> {
   six_events().map(event => run.offer_event(event.number, event.fired))
 }
 
+// The six events, under a production menu.
+pub fn run_a() -> Run {
+  var run = Run.new(Menu.new(three_lines().lines))
+  _ = offer_six(edit run)
+  run
+}
+
 pub fn accepted_by(line: Int) -> Keeper { Keeper { line, is_bypassed: false } }
 
 pub fn flagged_by(line: Int) -> Keeper { Keeper { line, is_bypassed: true } }
