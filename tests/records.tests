@@ -63,6 +63,36 @@ test "a null in either of the new fields doesn't make a record an old one" {
   expect (report.accepted, report.offered) == (3, 6)
 }
 
+type Fate = intact | missing | null
+
+// It takes the fields' names from the JSON, so it also covers one that's added later.
+test "whatever fields are missing or null, only a whole record or its lines alone load" (
+  record: Record,
+) {
+  saved = json.parse(json.encode(record))
+  var damaged = saved.tree()
+  for field in saved.root().entries() {
+    match each(Fate.all) {
+      :intact => {}
+      :missing => _ = damaged.remove(field.name)
+      :null => _ = damaged.put(field.name, :null)
+    }
+  }
+
+  text = damaged.json()
+  expected: Record? = if text == json.encode(record) {
+    record
+  } else if text == json.object().put("lines", record.lines).finish() {
+    Record.of_lines(record.lines)
+  } else {
+    none
+  }
+
+  expect json.try_decode<Record>(text) == expected
+  expect (json.decode<Record>(text) catch _ { none }) == expected
+  expect (json.decode_strict<Record>(text) catch _ { none }) == expected
+}
+
 test "a record needs whole events for each of its blocks, and no more" {
   var record = run_of_two_blocks(three_lines()).record()
   tallies = each(0, 1, 3)
