@@ -167,7 +167,7 @@ The two rules that give two runs "the same offers" are proved for offers made on
   - Reopening a record that has several faults names the one that a replay would.
   - A record of 100,000 lines reopens in under 10 seconds.
   - Some run could have made any whole events that a replay takes. A test tries every small record of a two-line menu.
-  - JSON that's missing a field of the record is refused, and JSON from before whole events loads.
+  - JSON that's missing a field of the record, or has a `null` for its version or its whole events, is refused, and JSON from before whole events loads.
   - The wording of each refusal, the names in a record's JSON, and the examples above.
 
 Tests also compare whole runs with a plain model. The figures for memory were measured by hand, and nothing checks them. The same goes for reopening's time, which is about that of `Menu.new` and a replay.

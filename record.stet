@@ -22,14 +22,15 @@ pub fn Record.of_lines(take lines: List<LineRecord>) -> Record {
 const record_version = 2
 
 // A record as it's saved. One from before whole events has only its lines. The version is there so
-// that a newer one can't pass for that by losing its event tallies.
+// that a newer one can't pass for that by losing its event tallies. Each `??` tells a field that's
+// null, which is damage, from one that's missing.
 //
 // It holds the tallies' saved forms, since the proof that JSON reads back can't see through one
 // stand-in inside another.
 internal data SavedRecord {
-  version: Int?,
+  version: Int??,
   lines: List<SavedLine>,
-  event_tallies: List<SavedEventTally>?,
+  event_tallies: List<SavedEventTally>??,
 }
 
 pub Record is StandIn {
@@ -47,9 +48,8 @@ pub Record is StandIn {
     lines = saved.lines.map(line => line.loaded())
     if saved.version is none and saved.event_tallies is none { return Record.of_lines(lines) }
     if saved.version != record_version { return none }
-    event_tallies =
-      (try saved.event_tallies).map(tally => EventTally.new(tally.offered, tally.kept))
-    Record { lines, event_tallies }
+    some(some(tallies)) = saved.event_tallies else return none
+    Record { lines, event_tallies: tallies.map(tally => EventTally.new(tally.offered, tally.kept)) }
   }
 }
 
