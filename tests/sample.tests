@@ -37,6 +37,13 @@ pub fn run_a() -> Run {
   run
 }
 
+// The same, with an empty block after them.
+pub fn run_b() -> Run {
+  var run = run_a()
+  run.next_block()
+  run
+}
+
 pub fn accepted_by(line: Int) -> Keeper { Keeper { line, is_bypassed: false } }
 
 pub fn flagged_by(line: Int) -> Keeper { Keeper { line, is_bypassed: true } }
