@@ -43,14 +43,14 @@ demo/main.stet is a longer example. Build and run it with `stet build demo/main.
 | `run.event_tally(block)` | Gives that block's `kept` whole events, and the counts `offered`, `accepted()` and `bypassed()`, which take constant time. |
 | `run.report(first, last)` | Sums up a range of blocks, for the menu and for each line. |
 | `run.overlap(line, other, first, last)` | Counts the whole events that both lines accepted in that range. |
-| `run.record()` | Returns the accept record: every tally so far, which can be saved as JSON. To load one from a format of your own, make its tallies with `Tally.new` and `EventTally.new`, or use `Record.of_lines` if it has no whole events. |
+| `run.record()` | Returns the accept record: every tally so far, which can be saved as JSON or in binary, by itself or inside a type of yours. To load one from a format of your own, make its tallies with `Tally.new` and `EventTally.new`, or use `Record.of_lines` if it has no whole events. |
 | `Run.replay(menu, record)` | Runs fresh counters over the record, and returns the run, which can go on. |
 | `Run.reopen(record)` | Does the same with no menu, by making one from the record. See [Reopening a run](#reopening-a-run). |
 | `Counter.new(prescale)` | Makes a counter by itself, for rates alone. `advance(k)` says in constant time how many of k candidates it accepts. |
 
 A call that's refused fails with a `Problem`, and changes nothing. A run holds about 9 bytes for each kept event, and nothing for a vetoed one. Each line also takes about 100 bytes a block, even an empty one, so 1,000 lines over 3,000 blocks need some 300 MB. A kept whole event takes about 40 bytes, and 17 for each line that kept it.
 
-A replay refuses a record that no run of the menu could have made, such as one whose whole events aren't in its lines' tallies. It can't see a change that leaves the record possible, such as another event number, one more vetoed candidate, another waiting prescale, the loss of the run's last blocks, or a lost whole event, which then passes for single offers. To find those, rerun the stream and compare the two records with `==`. JSON that was saved before there were whole events still loads, as a run that had none.
+A replay refuses a record that no run of the menu could have made, such as one whose whole events aren't in its lines' tallies. It can't see a change that leaves the record possible, such as another event number, one more vetoed candidate, another waiting prescale, the loss of the run's last blocks, or a lost whole event, which then passes for single offers. To find those, rerun the stream and compare the two records with `==`. A record that was saved before there were whole events still loads, from JSON or binary, as a run that had none.
 
 ## Calibration
 A bypassed line keeps every candidate. Its counter runs as usual, and each event that the prescale would have vetoed has `is_bypassed` set.

@@ -15,8 +15,8 @@ part events, menu, record, report
 import json { Json }
 import ./counter
 import ./decision { in_menu_order, verdict_among }
-import ./event_tally { SavedEventTally, share_of }
-import ./line as trigger_line { SavedLine, kept_for }
+import ./event_tally { share_of }
+import ./line as trigger_line { kept_for }
 import ./tally { obey_rules, subsequence_of_longer }
 
 pub type Count = counter.Count
@@ -30,6 +30,12 @@ pub type Line = trigger_line.Line
 pub type LineRecord = trigger_line.LineRecord
 pub type Tally = tally.Tally
 pub type Verdict = trigger_line.Verdict
+
+// The parts of a SavedRecord. They and it are public only because a caller's format can't write or
+// read a Record otherwise.
+pub type SavedEventTally = event_tally.SavedEventTally
+pub type SavedLine = trigger_line.SavedLine
+pub type SavedTally = tally.SavedTally
 
 // Why a call was refused. A call that's refused changes nothing.
 pub type Problem =

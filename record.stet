@@ -27,7 +27,7 @@ const record_version = 2
 //
 // It holds the tallies' saved forms, since the proof that JSON reads back can't see through one
 // stand-in inside another.
-internal data SavedRecord {
+pub data SavedRecord {
   version: Int??,
   lines: List<SavedLine>,
   event_tallies: List<SavedEventTally>??,

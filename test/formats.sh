@@ -24,7 +24,9 @@ stet add "$package" physics/prescale > /dev/null 2>&1
   printf 'import bytes\nimport json\nimport server/store\nimport physics/prescale\n\n'
   for type in $types; do
     echo "pub data Own$type is json.Json, bytes.Bytes { value: prescale.$type }"
-    echo "pub data Row$type is store.Row { value: prescale.$type }"
+
+    # A row won't hold a type that has a text of its own, unless that has a line for rows.
+    [ "$type" = Problem ] || echo "pub data Row$type is store.Row { value: prescale.$type }"
   done
   printf '\nfn main() {}\n'
 } > src/main.stet
