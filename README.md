@@ -145,6 +145,7 @@ The menu always bans bypass. So a calibration record is refused with `:bypass_ba
 
 **Records**
 - Every run's record, saved by `json.encode` and read by `json.decode_strict`, replays under its menu to that same run.
+- Every record that's saved by `bytes.encode` reads back equal. Doing so inside a type of yours is only tested.
 - A record replays exactly when it matches the menu and is consistent. Consistent means that every line and the whole events cover the same blocks, and each tally obeys the rules above. Also, a block keeps no more whole events than it was offered, and each one lists its lines in the menu's order and is in those lines' tallies, in order. A damaged record can still be consistent.
 - A record reopens exactly when it's consistent, and has at least one line, no name twice and no bypassed line. The run has that very record. Its menu has the record's names and block 0 prescales in order, and bans bypass.
 - Every run with no bypassed line reopens from its saved JSON to the same lines, block and whole events, and to an equal run if its menu bans bypass. The same offers, schedules and blocks then give both runs the same record.
@@ -168,6 +169,7 @@ The two rules that give two runs "the same offers" are proved for offers made on
   - A record of 100,000 lines reopens in under 10 seconds.
   - Some run could have made any whole events that a replay takes. A test tries every small record of a two-line menu.
   - JSON that's missing a field of the record, or has a `null` for its version or its whole events, is refused, and JSON from before whole events loads.
+  - Binary from before whole events loads too, and a program can keep a record in a type of its own, as JSON, in binary or as a store's row.
   - The wording of each refusal, the names in a record's JSON, and the examples above.
 
 Tests also compare whole runs with a plain model. The figures for memory were measured by hand, and nothing checks them. The same goes for reopening's time, which is about that of `Menu.new` and a replay.

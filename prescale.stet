@@ -12,6 +12,7 @@ must terminate
 
 part events, menu, record, report
 
+import bytes { Bytes }
 import json { Json }
 import ./counter
 import ./decision { in_menu_order, verdict_among }

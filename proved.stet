@@ -2,6 +2,7 @@
 
 must be proved
 
+import bytes
 import json
 import ./decision { in_menu_order, verdict_among }
 import ./event_tally { share_of }
@@ -21,6 +22,7 @@ pub fn replay_own_record(run: Run) -> Run fails Problem {
 pub proof fn record_reads_back(record: Record) {
   claim json.try_decode<Record>(json.encode(record)) == record
   claim json.decode_strict<Record>(json.encode(record)) returns loaded and loaded == record
+  claim bytes.try_decode<Record>(bytes.encode(record)) == record
 }
 
 // Saving a run and loading it again, by the very calls that README.md shows, gives back that run.

@@ -8,7 +8,7 @@ part of prescale
 // count or flag, and a replay can't always tell.
 pub data Record { lines: List<LineRecord>, event_tallies: List<EventTally> }
 
-pub Record is Json
+pub Record is Json, Bytes
 
 // Makes the record of a run that had no whole events, such as one saved before there were any.
 pub fn Record.of_lines(take lines: List<LineRecord>) -> Record {

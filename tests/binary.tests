@@ -2,7 +2,7 @@
 
 import bytes { Bytes }
 import codec
-import prescale { Menu, MenuLine, Record, Run }
+import prescale { Menu, MenuLine, Record, Run, SavedEventTally, SavedLine }
 import ./sample { counts_in, jet, offer_six, run_a, run_b, three_lines }
 
 data Save is Bytes { record: Record }
@@ -37,4 +37,38 @@ test "a binary calibration record needs its calibration menu" {
   expect Run.replay(run.menu, record) == run
   expect Run.replay(run_a().menu, record) fails :differs_from_menu(jet)
   expect Run.reopen(record) fails :bypass_banned
+}
+
+test "any record reads back from inside a caller's type" (record: Record) {
+  expect load(save(record)) == record
+}
+
+// Files like this one now exist, so any later version has to read it.
+test "a record's bytes" {
+  saved = "81fc0183d8c7e6e8c7f3a304430edf30d83cceb700426d7502a203631f312838af0204a202430eaf2e0002"
+    + "000602006000436a657403a203631f312838af0304a102430eaf2e000303006000436d657401a203631f312838"
+    + "af0102a202430eaf2e00030006010060610261a20238afc1f6a302af2e71a302a102fc01430e000003a202fc01"
+    + "430e0100020006a202fc01430e00000200066000"
+  expect load(saved) == run_b().record()
+  for size in 0..saved.size by 2 { expect load(saved[..size]) is none }
+}
+
+// A record's fields, of which a test can leave some out.
+data Fields is Bytes {
+  version: Int??,
+  lines: List<SavedLine>,
+  event_tallies: List<SavedEventTally>??,
+}
+
+test "a binary record that has lost one of its new fields can't pass for an old one" {
+  whole = bytes.try_decode<Fields>(bytes.encode(run_a().record())) else panic("it didn't load")
+  expect bytes.try_decode<Record>(bytes.encode(whole)) == run_a().record()
+
+  damaged = each(
+    Fields { ..whole, version: none },
+    Fields { ..whole, event_tallies: none },
+    Fields { ..whole, version: some(none), event_tallies: some(none) },
+  )
+
+  expect bytes.try_decode<Record>(bytes.encode(damaged)) is none
 }
