@@ -52,6 +52,10 @@ A call that's refused fails with a `Problem`, and changes nothing. A run holds a
 
 A replay refuses a record that no run of the menu could have made, such as one whose whole events aren't in its lines' tallies. It can't see a change that leaves the record possible, such as another event number, one more vetoed candidate, another waiting prescale, the loss of the run's last blocks, or a lost whole event, which then passes for single offers. To find those, rerun the stream and compare the two records with `==`. A record that was saved before there were whole events still loads, from JSON or binary, as a run that had none.
 
+Two kinds of program need a step when they upgrade:
+- One that has run `stet accept` on a type that holds a record may be stopped with `old-bytes`, since Stet can't prove that the old files read as they did. Run the `stet accept` command that it prints. That changes no file of yours, and sound records still load.
+- A `List<Record>` that was saved in binary before whole events doesn't load as that type. Read it as a `List<SavedRecord>`, and pass each item to `Record.from_stand_in`.
+
 ## Calibration
 A bypassed line keeps every candidate. Its counter runs as usual, and each event that the prescale would have vetoed has `is_bypassed` set.
 

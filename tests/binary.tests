@@ -2,7 +2,7 @@
 
 import bytes { Bytes }
 import codec
-import prescale { Menu, MenuLine, Record, Run, SavedEventTally, SavedLine }
+import prescale { Menu, MenuLine, Record, Run, SavedEventTally, SavedLine, SavedRecord }
 import ./sample { counts_in, jet, offer_six, run_a, run_b, three_lines }
 
 data Save is Bytes { record: Record }
@@ -22,6 +22,19 @@ test "an old binary record loads as a run with no whole events" {
   var run = Run.replay(menu, load(old_bytes) else panic("it didn't load"))
   expect run == rerun and counts_in(run, 0) == (0, 0, 0)
   expect run.offer_event(6, [0]).verdict() == :accepted
+}
+
+data Saves is Bytes { records: List<Record> }
+data OldSaves is Bytes { records: List<SavedRecord> }
+
+// It was written as a table, which Stet doesn't read into a type that has a stand-in.
+test "an old binary list of records loads through their saved forms" {
+  hex = "81b692a101d8c7a104430edf30d83cceb700436a6574036183631f312838af0305a102430eaf2e0003"
+  saved = codec.from_hex(hex) else panic("it isn't hex")
+  expect bytes.try_decode<Saves>(saved) is none
+
+  loaded = bytes.try_decode<OldSaves>(saved) else panic("it didn't load")
+  expect loaded.records.map(each => Record.from_stand_in(each)) == [load(old_bytes)]
 }
 
 test "a binary record reopens with its whole events" {
