@@ -1,0 +1,48 @@
+// Gets every pair's overlap for large runs, checks them, and prints how long each took.
+
+import prescale { Menu, MenuLine, Run }
+
+// This is the limit that the package promises for the run of 500 lines and its table.
+const time_limit = 10s
+
+data WrongAnswer { what: Text }
+data TooSlow { what: Text }
+
+fn new_run(lines: Size) -> Run {
+  Run.new(Menu.new(List.filled_by(lines, n => MenuLine { name: "line {n}", prescale: 1 })))
+}
+
+// The time since `start` includes making the run.
+fn check_table(what: Str, start: MonotonicTime, run: Run, expected: fn(Int, Int) -> Int) {
+  for line in 0..run.lines.size {
+    for other in 0..run.lines.size {
+      if run.overlap(line, other, 0, run.block) != expected(line, other) {
+        fail WrongAnswer { what }
+      }
+
+      if Clock.monotonic() - start >= time_limit { fail TooSlow { what } }
+    }
+  }
+
+  Console.print("{what} in {Clock.monotonic() - start}")
+}
+
+fn million_events() {
+  what = "1,000,000 events on 500 lines"
+  start = Clock.monotonic()
+  var run = new_run(500)
+  for event in 0..1_000_000 {
+    if event > 0 and event % 1000 == 0 { run.next_block() }
+    _ = run.offer_event(u64(event), [event % 250, 250 + event / 250 % 250])
+  }
+
+  check_table(what, start, run, (line, other) => {
+    if line == other { 4000 } else if (line < 250) != (other < 250) { 16 } else { 0 }
+  })
+
+  if [0, 253, 254].map(other => run.overlap(0, other, 0, 0)) != [4, 1, 0] {
+    fail WrongAnswer { what }
+  }
+}
+
+fn main() { million_events() }
