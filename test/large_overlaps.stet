@@ -45,4 +45,33 @@ fn million_events() {
   }
 }
 
-fn main() { million_events() }
+// Each event fires `width` lines in a row, and each line begins as many events as any other.
+data Shape { lines: Size, width: Size, rounds: Size, events_per_block: Size }
+
+// Each takes about a second at most. One of them would run out of time, if the table went through
+// the events for each line, or through the menu for each event, or through the pairs for each
+// block.
+const shapes = [
+  Shape { lines: 5000, width: 2, rounds: 400, events_per_block: 2_000_000 },
+  Shape { lines: 3000, width: 3, rounds: 1, events_per_block: 2 },
+  Shape { lines: 500, width: 200, rounds: 10, events_per_block: 1000 },
+]
+
+fn run_of_shape(shape: Shape) {
+  start = Clock.monotonic()
+  var run = new_run(shape.lines)
+  for event in 0..shape.lines * shape.rounds {
+    if event > 0 and event % shape.events_per_block == 0 { run.next_block() }
+    _ = run.offer_event(u64(event), List.filled_by(shape.width, i => (event + i) % shape.lines))
+  }
+
+  check_table("{shape}", start, run, (line, other) => {
+    apart = min((line - other).abs(), shape.lines - (line - other).abs())
+    max(shape.width - apart, 0) * shape.rounds
+  })
+}
+
+fn main() {
+  for shape in shapes { run_of_shape(shape) }
+  million_events()
+}
