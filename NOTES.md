@@ -17,6 +17,8 @@
 11. Bypass never changes an accepted count, a unique count or an overlap.
 12. A reopened run has the very record that it was reopened from.
 13. From then on, it keeps the same events as the saved run would have.
+14. A record that a run saved loads as that same record, in JSON or in binary.
+15. An overlap is the same however it's asked for.
 
 ## Other rules
 - A line is reset when the run starts, and at a block boundary where its own prescale changes. Otherwise its counter carries over.
@@ -40,5 +42,5 @@
 - A whole event that fires no line is vetoed, and counts as offered.
 - Offers to a single line aren't whole events. They're in a report's candidates, accepts and bypassed events for that line, and never in the menu's counts, a unique count or an overlap.
 - A range of blocks includes both its ends, and may include the open block. One that runs backward is refused for that, even if it also has a block that hasn't begun. An overlap's range is checked before its lines.
-- A report is refused if any of its sums is past 2^63 - 1. An overlap for the same range can still be had.
+- A report is refused if any of its sums is past 2^63 - 1. An overlap, or a table of them, for the same range can still be had.
 - A whole event's time depends on the lines that it fired, and not on the size of the menu or the run. A vetoed one takes no memory.

@@ -42,7 +42,8 @@ demo/main.stet is a longer example. Build and run it with `stet build demo/main.
 | `run.lines[line].tally(block)` | Gives that block's `prescale`, `candidates` and `kept` events, and the counts `accepted()` and `bypassed()`, which take constant time. |
 | `run.event_tally(block)` | Gives that block's `kept` whole events, and the counts `offered`, `accepted()` and `bypassed()`, which take constant time. |
 | `run.report(first, last)` | Sums up a range of blocks, for the menu and for each line. |
-| `run.overlap(line, other, first, last)` | Counts the whole events that both lines accepted in that range. |
+| `run.overlap(line, other, first, last)` | Counts the whole events that both lines accepted in that range. Each call reads all of the range's kept events. |
+| `run.overlap_table(first, last)` | Gives every pair's overlap, and reads those events once. |
 | `run.record()` | Returns the accept record: every tally so far, which can be saved as JSON or in binary, by itself or inside a type of yours. To load one from a format of your own, make its tallies with `Tally.new` and `EventTally.new`, or use `Record.of_lines` if it has no whole events. |
 | `Run.replay(menu, record)` | Runs fresh counters over the record, and returns the run, which can go on. |
 | `Run.reopen(record)` | Does the same with no menu, by making one from the record. See [Reopening a run](#reopening-a-run). |
@@ -93,12 +94,18 @@ fn main() {
   Console.print("{report.lines.map(line => line.accepted)}")  // [10000, 1000]
   Console.print("{report.lines.map(line => line.unique)}")  // [9000, 0]
   Console.print("{run.overlap(muon, jet, 0, run.block)}")  // 1000
+
+  overlaps = run.overlap_table(0, run.block)
+  Console.print("{overlaps}")  // [[10000, 1000], [1000, 1000]]
+  Console.print("{overlaps[muon][jet]}")  // 1000
 }
 ```
 
 A whole event is one candidate on each line that it fired. Its `verdict()` is `:accepted` if any of them accepts it, else `:bypassed` if a bypassed line keeps it, and else `:vetoed`. `kept_by` lists the lines that kept it, in the menu's order, each with its own `is_bypassed`.
 
 A line's `unique` count is the whole events that it accepted and no other line did. Keeping an event by bypass isn't accepting it. Offers to a single line can be mixed in, and are in that line's `candidates`, `accepted` and `bypassed`, but aren't whole events.
+
+To see which lines duplicate each other, call `overlap_table`, and not `overlap` for each pair. The table takes 8 bytes a pair, so 500 lines need 2 MB, 10,000 need 800 MB, and 100,000 would need 80 GB. Its time is that of filling it with zeros, and then for each kept event, a step for each pair of lines that kept it. A million events that each fired two of 500 lines take about 20 ms.
 
 ## Reopening a run
 A record holds each line's name and starting prescale, so you don't need its menu to report on it or go on with it.
@@ -141,6 +148,7 @@ The menu always bans bypass. So a calibration record is refused with `:bypass_ba
 - A batch of whole events returns the same kept decisions, and leaves the same run, as one by one. If any would be refused, the whole batch is, with the first one's reason.
 - Offers to a single line change no count or list of whole events.
 - A report's numbers are the sums of the range's tallies, and its unique counts and overlaps are those of the kept whole events. A report or an overlap is refused only for a bad range, an unknown line or a sum past 2^63 - 1.
+- A table of overlaps has a row and a column for each line, and gives each pair, in either order, just what `overlap` does. It's refused only for a bad range, with the same reason, or for a sum past 2^63 - 1.
 
 **Bypass**
 - A bypassed line keeps every candidate, and flags just those that its prescale vetoes. No other line keeps a vetoed event, and a menu that bans bypass has no bypassed line.
@@ -169,6 +177,7 @@ The two rules that give two runs "the same offers" are proved for offers made on
   - A menu bans bypass by default.
   - A batch's time doesn't grow with the candidates that it vetoes. A script feeds one run 100 billion of them, under a time limit. Another sees that offering a candidate or a whole event, scheduling, beginning a block and reading a count don't slow down as a run grows.
   - A whole event's time doesn't grow with the menu. A script offers them to a menu of 500,000 lines, and sees that 10 million events on 1,000 lines and their report take under 10 seconds.
+  - A run of a million events on 500 lines and its table of overlaps take under 10 seconds, as do runs with more lines, more blocks or wider events.
   - Reopening a record that has several faults names the one that a replay would.
   - A record of 100,000 lines reopens in under 10 seconds.
   - Some run could have made any whole events that a replay takes. A test tries every small record of a two-line menu.
@@ -176,4 +185,4 @@ The two rules that give two runs "the same offers" are proved for offers made on
   - Binary from before whole events loads too, and a program can keep a record in a type of its own, as JSON, in binary or as a store's row.
   - The wording of each refusal, the names in a record's JSON, and the examples above.
 
-Tests also compare whole runs with a plain model. The figures for memory were measured by hand, and nothing checks them. The same goes for reopening's time, which is about that of `Menu.new` and a replay.
+Tests also compare whole runs with a plain model. The figures for memory were measured by hand, and nothing checks them. The same goes for a table's 20 ms, and for reopening's time, which is about that of `Menu.new` and a replay.

@@ -60,6 +60,23 @@ spec fn stand_alike(a: Run, b: Run) -> Bool {
   a.block == b.block and a.lines == b.lines and a.event_tallies == b.event_tallies
 }
 
+// An overlap is the same from the table as for one pair, in either order.
+pub fn table_is_its_pairs(run: Run, line: Size, other: Size, first: Int, last: Int) -> Bool
+    fails Problem {
+  require line < run.lines.size, other < run.lines.size
+  claim succeeds and result
+
+  rows = run.overlap_table(first, last) catch problem {
+    // Some other pair's sum may be too large, though no run that fits in memory has one.
+    if problem == :sum_too_large { return true }
+    _ = run.overlap(line, other, first, last) catch reason { return reason == problem }
+    return false
+  }
+
+  rows[line][other] == run.overlap(line, other, first, last)
+    and rows[line][other] == rows[other][line]
+}
+
 // The spec's first rule, in its own numbers: k candidates on a fresh line give k / N accepts.
 pub fn accepts_in_first_batch(menu: Menu, line: Size, events: [u64]) -> Int fails Problem {
   claim if line < menu.lines.size {

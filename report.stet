@@ -84,6 +84,95 @@ pub fn Run.overlap(self, line: Int, other: Int, first: Int, last: Int) -> Count 
   overlap
 }
 
+// Returns every pair's overlap in the blocks from first to last, as `result[line][other]`. It reads
+// the kept events once, where `overlap` reads them for each pair.
+pub fn Run.overlap_table(self, first: Int, last: Int) -> List<List<Count>> fails Problem {
+  claim succeeds == (0 <= first <= last <= @block and @overlaps_fit(first, last))
+  claim if fails problem { problem == (@range_problem(first, last) else :sum_too_large) }
+  claim if succeeds {
+    is_square(result, @lines.size) and every line in 0..@lines.size {
+      every other in 0..@lines.size {
+        result[line][other] == overlap_in(@event_tallies[first..last + 1], line, other)
+      }
+    }
+  }
+
+  @check_range(first, last)
+
+  tallies = @event_tallies[first..last + 1]
+  var rows = List.filled(@lines.size, List<Count>.filled(@lines.size, 0))
+  for at, tally in tallies {
+    for done, kept in tally.kept {
+      invariant is_square(rows, @lines.size) and every line in 0..@lines.size {
+        every other in 0..@lines.size {
+          rows[line][other]
+            == overlap_in(tallies[..at], line, other)
+              + overlap_among(tally.kept[..done], line, other)
+        }
+      }
+
+      count_pairs(edit rows, kept.kept_by)
+    }
+  }
+
+  rows
+}
+
+// Adds one event to the overlap of each pair of lines that accepted it.
+fn count_pairs(edit rows: List<List<Count>>, keepers: [Keeper]) fails Problem {
+  proved require is_square(rows, rows.size) and in_menu_order(keepers, rows.size)
+  claim is_square(rows, old rows.size)
+  claim if succeeds {
+    every line in 0..rows.size {
+      every other in 0..rows.size {
+        rows[line][other]
+          == old rows[line][other] + accepts_by(keepers, line) * accepts_by(keepers, other)
+      }
+    }
+  }
+
+  claim if fails {
+    fails :sum_too_large and any line in 0..rows.size {
+      any other in 0..rows.size {
+        old rows[line][other] + accepts_by(keepers, line) * accepts_by(keepers, other) >= 1 << 63
+      }
+    }
+  }
+
+  for at, keeper in keepers {
+    invariant is_square(rows, old rows.size) and every line in 0..rows.size {
+      every other in 0..rows.size {
+        rows[line][other]
+          == old rows[line][other] + accepts_by(keepers[..at], line) * accepts_by(keepers, other)
+      }
+    }
+
+    if not keeper.is_bypassed { count_accepts(edit rows[keeper.line], keepers) }
+  }
+}
+
+fn count_accepts(edit row: List<Count>, keepers: [Keeper]) fails Problem {
+  proved require in_menu_order(keepers, row.size)
+  claim row.size == old row.size
+  claim if succeeds {
+    every line in 0..row.size { row[line] == old row[line] + accepts_by(keepers, line) }
+  }
+
+  claim if fails {
+    fails :sum_too_large
+      and any line in 0..row.size { old row[line] + accepts_by(keepers, line) >= 1 << 63 }
+  }
+
+  for at, keeper in keepers {
+    invariant row.size == old row.size
+    invariant every line in 0..row.size {
+      row[line] == old row[line] + accepts_by(keepers[..at], line)
+    }
+
+    if not keeper.is_bypassed { row[keeper.line] = add_up(row[keeper.line], 1) }
+  }
+}
+
 fn Run.check_range(self, first: Int, last: Int) fails Problem {
   if first > last { fail :backward_range(first, last) }
   if first < 0 { fail :unknown_block(first) }
@@ -187,6 +276,25 @@ pub spec fn overlap_among(decisions: [Decision], line: Int, other: Int) -> Int {
 
 pub spec fn overlap_in(tallies: [EventTally], line: Int, other: Int) -> Int {
   tallies.sum(tally => overlap_among(tally.kept, line, other))
+}
+
+// One if the line accepted the event, and else zero.
+spec fn accepts_by(keepers: [Keeper], line: Int) -> Int {
+  if verdict_among(keepers, line) == :accepted { 1 } else { 0 }
+}
+
+pub spec fn is_square(rows: [List<Count>], size: Int) -> Bool {
+  rows.size == size and every row in rows { row.size == size }
+}
+
+pub spec fn Run.overlaps_fit(self, first: Int, last: Int) -> Bool {
+  require 0 <= first <= last <= @block
+
+  every line in 0..@lines.size {
+    every other in 0..@lines.size {
+      overlap_in(@event_tallies[first..last + 1], line, other) < 1 << 63
+    }
+  }
 }
 
 // No sum in the report is past 2^63 - 1.

@@ -14,17 +14,16 @@ fn new_run(lines: Size) -> Run {
 
 // The time since `start` includes making the run.
 fn check_table(what: Str, start: MonotonicTime, run: Run, expected: fn(Int, Int) -> Int) {
+  overlaps = run.overlap_table(0, run.block)
   for line in 0..run.lines.size {
     for other in 0..run.lines.size {
-      if run.overlap(line, other, 0, run.block) != expected(line, other) {
-        fail WrongAnswer { what }
-      }
-
-      if Clock.monotonic() - start >= time_limit { fail TooSlow { what } }
+      if overlaps[line][other] != expected(line, other) { fail WrongAnswer { what } }
     }
   }
 
-  Console.print("{what} in {Clock.monotonic() - start}")
+  taken = Clock.monotonic() - start
+  Console.print("{what} in {taken}")
+  if taken >= time_limit { fail TooSlow { what } }
 }
 
 fn million_events() {
@@ -40,9 +39,8 @@ fn million_events() {
     if line == other { 4000 } else if (line < 250) != (other < 250) { 16 } else { 0 }
   })
 
-  if [0, 253, 254].map(other => run.overlap(0, other, 0, 0)) != [4, 1, 0] {
-    fail WrongAnswer { what }
-  }
+  in_block_0 = run.overlap_table(0, 0)[0]
+  if (in_block_0[0], in_block_0[253], in_block_0[254]) != (4, 1, 0) { fail WrongAnswer { what } }
 }
 
 // Each event fires `width` lines in a row, and each line begins as many events as any other.

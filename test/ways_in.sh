@@ -38,6 +38,7 @@ pub fn Run.replay(take menu: Menu, record: Record) -> Run fails Problem
 pub fn Run.reopen(record: Record) -> Run fails Problem
 pub fn Run.report(self, first: Int, last: Int) -> Report fails Problem
 pub fn Run.overlap(self, line: Int, other: Int, first: Int, last: Int) -> Count fails Problem
+pub fn Run.overlap_table(self, first: Int, last: Int) -> List<List<Count>> fails Problem
 pub type Line {
 pub Line is Equal
 pub fn Line.tally(self, block: Int) -> read Tally?

@@ -133,8 +133,9 @@ fn expect_same_whole_events(run: Run, model: Model) {
 
       events = model.whole_events.filter(each => first <= each.block <= last)
       for (a, b) in [(0, 0), (0, 1), (1, 0), (1, 1)] {
-        expect run.overlap(a, b, first, last)
-          == events.count(each => each.is_accepted_by(a) and each.is_accepted_by(b))
+        both = events.count(each => each.is_accepted_by(a) and each.is_accepted_by(b))
+        expect run.overlap(a, b, first, last) == both
+        expect run.overlap_table(first, last)[a][b] == both
       }
     }
   }

@@ -1,6 +1,6 @@
 import prescale { Menu, MenuLine, Prescale, Report, Run }
 import ./sample {
-  jet, met, mu, offer_six, run_of_two_blocks, run_with_room_for_events, run_with_room_on_mu,
+  jet, met, mu, offer_six, run_b, run_of_two_blocks, run_with_room_for_events, run_with_room_on_mu,
   three_lines,
 }
 
@@ -23,6 +23,7 @@ test "a report gives the menu's total and each line's share, and bypass moves no
   expect run.overlap(mu, met, 0, 0) == 1
   expect run.overlap(jet, met, 0, 0) == 1
   expect run.overlap(met, met, 0, 0) == 2
+  expect run.overlap_table(0, 0) == [[2, 0, 1], [0, 1, 1], [1, 1, 2]]
 }
 
 test "a range includes both its ends, and may include the open block" {
@@ -50,6 +51,16 @@ test "a range that runs backward, or has a block that hasn't begun, is refused" 
   expect run.overlap(mu, jet, 1, 0) fails :backward_range(1, 0)
   expect run.overlap(mu, 3, 0, 2) fails :unknown_block(2)
   expect run.overlap(mu, jet, -1, 0) fails :unknown_block(-1)
+}
+
+test "a table of overlaps covers just its range, and refuses a bad one as a pair does" {
+  run = run_b()
+  expect run.overlap_table(1, 1) == [[0, 0, 0], [0, 0, 0], [0, 0, 0]]
+  expect run.overlap_table(1, 0) fails :backward_range(1, 0)
+  expect run.overlap_table(5, 4) fails :backward_range(5, 4)
+  expect run.overlap_table(0, 2) fails :unknown_block(2)
+  expect run.overlap_table(-1, 0) fails :unknown_block(-1)
+  expect run.overlap_table(0, Int.max_value()) fails :unknown_block(Int.max_value())
 }
 
 test "an overlap needs two real lines" {
@@ -99,4 +110,5 @@ test "a report is refused once a sum is past the largest count, and an overlap i
   expect run.report(0, 1) fails :sum_too_large
   expect run.report(1, 1).offered == 2
   expect run.overlap(mu, met, 0, 1) == 1
+  expect run.overlap_table(0, 1)[mu][met] == 1
 }
