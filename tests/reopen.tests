@@ -3,7 +3,7 @@
 import json
 import prescale { Decision, EventTally, Kept, Menu, MenuLine, Record, Run, Tally }
 import ./sample {
-  accepted_by, counts_in, jet, met, mu, offer_six, run_a, run_of_two_blocks, three_lines,
+  accepted_by, counts_in, jet, met, mu, offer_six, run_a, run_b, run_of_two_blocks, three_lines,
 }
 
 // Ends in block 1, where jet has a new prescale and mu has one waiting.
@@ -80,6 +80,39 @@ test "a line with no blocks is refused as a replay refuses it" {
   // The menu's faults come first, since a replay can't begin without one.
   record.lines[met].name = "mu"
   expect Run.reopen(record) fails :duplicate_name("mu")
+}
+
+// Returns the reason, which has to be the same from both calls.
+fn refusal_of(record: Record) -> Text {
+  _ = Run.replay(run_b().menu, record) catch problem {
+    expect Run.reopen(record) fails reason and reason == problem
+    return "{problem}"
+  }
+
+  panic("it wasn't refused")
+}
+
+// Run B's record, with each line's last block taken off or repeated to make that many.
+fn record_with_blocks(counts: [Size]) -> Record {
+  var record = run_b().record()
+  for number, edit line in record.lines {
+    line.blocks.push(line.blocks[1])
+    line.blocks.truncate(counts[number])
+  }
+
+  record
+}
+
+fn refusal_with_blocks(counts: [Size]) -> Text { refusal_of(record_with_blocks(counts)) }
+
+test refusal_with_blocks {
+  [1, 2, 2] => "in the record, line 0 has 1 block and line 1 has 2"
+  [3, 2, 2] => "in the record, line 0 has 3 blocks and line 1 has 2"
+  [2, 1, 2] => "in the record, line 0 has 2 blocks and line 1 has 1"
+  [1, 1, 2] => "in the record, line 0 has 1 block and line 2 has 2"
+  [2, 1, 0] => "in the record, line 0 has 2 blocks and line 1 has 1"
+  [2, 0, 2] => "the record of line 1 has the wrong number of blocks"
+  [0, 2, 2] => "the record of line 0 has the wrong number of blocks"
 }
 
 test "a tally that no counter could have made doesn't reopen" {
