@@ -60,6 +60,33 @@ spec fn stand_alike(a: Run, b: Run) -> Bool {
   a.block == b.block and a.lines == b.lines and a.event_tallies == b.event_tallies
 }
 
+// Whatever has happened to the rest of a record, a refusal never blames a line that's as the run
+// left it. This doesn't rest on the package's own idea of a sound line.
+pub fn sound_line_is_never_blamed(run: Run, record: Record, number: Size) -> Bool {
+  require number < run.lines.size, number < record.lines.size
+  require record.lines[number] == run.record().lines[number]
+  claim result
+
+  _ = Run.replay(run.menu, record) catch problem {
+    if line_blamed_by(problem) == number { return false }
+  }
+
+  _ = Run.reopen(record) catch problem { return line_blamed_by(problem) != number }
+  true
+}
+
+// The line that a reason calls wrong. There's no `else`, so a new reason has to be placed here.
+fn line_blamed_by(problem: Problem) -> Int? {
+  match problem {
+    :unknown_line(line) | :block_is_full(line) | :repeated_line(line) => line
+    :wrong_block_count(line) | :differs_from_menu(line) | :impossible_tally(line, _) => line
+    :no_lines | :duplicate_name(_) | :unknown_name(_) | :wrong_prescale_count(_, _) => none
+    :bypass_banned | :wrong_line_count(_, _) | :too_many_events => none
+    :wrong_event_tally_count(_, _) | :impossible_events(_) => none
+    :backward_range(_, _) | :unknown_block(_) | :sum_too_large => none
+  }
+}
+
 // An overlap is the same from the table as for one pair, in either order.
 pub fn table_is_its_pairs(run: Run, line: Size, other: Size, first: Int, last: Int) -> Bool
     fails Problem {
