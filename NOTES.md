@@ -11,7 +11,7 @@
 5. An event that the prescale vetoes is kept only on a bypassed line, and then it's flagged. A production menu that bans bypass never gets such an event.
 6. A rerun of the same run, or a replay of its record, keeps exactly the same events.
 7. `with_bypass` is the only way into bypass. So a menu, a run or a line can never be read from JSON or any other format, except by reopening a record, which never gives a bypassed line.
-8. A call that's refused changes nothing, and its reason is true.
+8. A call that's refused changes nothing, and its reason is true, and never calls a sound line wrong.
 9. A whole event counts once for the menu, and is accepted exactly when at least one of its lines accepts it.
 10. A whole event leaves every line just as offering it to those lines singly would.
 11. Bypass never changes an accepted count, a unique count or an overlap.
@@ -27,6 +27,8 @@
 - A replay starts from the record alone, and needs no stream. A record has no checksum, so a replay only refuses one that no run could have made.
 - A record doesn't say whether its menu allowed bypass, so a reopened run's menu always bans it. If the saved run's menu allowed bypass and didn't use it, the two runs differ in that alone.
 - Reopening refuses a record for its menu first (no lines, or a repeated name), then for what a replay would refuse, and last, with `bypass_banned`, for having a bypassed line.
+- A record's lines are checked in order, and the first fault is the one that's named. A line is checked for having no blocks, then for having as many as line 0, then against the menu, and then for its tallies.
+- If a line's number of blocks differs from line 0's, the reason gives both lines and both numbers, and calls neither wrong. A line with no blocks is refused by itself.
 - A menu needs at least one line, and its lines' names have to differ.
 - Event numbers are only labels. They may repeat or come in any order, and each one that's offered counts as a candidate. A whole event that's offered twice is two events.
 - If prescales are scheduled twice in one block, the later set wins. Scheduling the prescale that a line already has doesn't reset it.

@@ -164,7 +164,8 @@ The menu always bans bypass. So a calibration record is refused with `:bypass_ba
 
 **Refusals**
 - A call that's refused changes nothing. Its `Problem` gives a true reason, with the right name, line, block or counts.
-- For a damaged record, that's only proved to be a place where the record disagrees with itself or the menu, and the damage may be elsewhere. If line 0 alone has lost its last block, line 1 is named. A wrong count in one block may show up in a later one. With several faults, the proof doesn't say which is named.
+- Reopening, or replaying under the run's menu, never calls a line wrong that's as the run left it. A reason which says that two lines' numbers of blocks differ names the first line that differs from line 0, and has both numbers right.
+- Beyond that, a damaged record's reason is only proved to be a place where the record disagrees with itself or the menu, and the damage may be elsewhere. A wrong count in one block may show up in a later one. With several faults, the proof doesn't say which is named.
 - Every call ends, and none panics, if its arguments are in their types' ranges and memory lasts.
 
 The two rules that give two runs "the same offers" are proved for offers made one by one, which a batch is proved to equal. The proofs assume the claims of Stet's standard library, such as those about JSON. They stop at the package's calls, so they don't cover your stream of candidates, or the file that holds a record.

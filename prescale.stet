@@ -58,6 +58,7 @@ pub type Problem =
   | backward_range(first: Int, last: Int)
   | unknown_block(Int)
   | sum_too_large
+  | block_counts_differ(line: Int, line_0_blocks: Size, line_blocks: Size)
 
 pub Problem is Shown {
   fn text(self) -> Text {
@@ -86,6 +87,9 @@ pub Problem is Shown {
       :backward_range(first, last) => "blocks {first} to {last} run backward"
       :unknown_block(block) => "block {block} hasn't begun"
       :sum_too_large => "a sum over those blocks is too large to count"
+      :block_counts_differ(line, line_0_blocks, line_blocks) =>
+        "in the record, line 0 has {line_0_blocks.with_noun("block", "blocks")}"
+          + " and line {line} has {line_blocks}"
     }
   }
 }

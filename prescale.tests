@@ -315,7 +315,7 @@ test "a record of another menu is refused" {
 test "a record with a block missing is refused" {
   var record = sample_run(two_lines(3, 2)).record()
   _ = record.lines[jet].blocks.pop()
-  expect Run.replay(two_lines(3, 2), record) fails :wrong_block_count(jet)
+  expect Run.replay(two_lines(3, 2), record) fails :block_counts_differ(jet, 2, 1)
   for edit line in record.lines { line.blocks.clear() }
   expect Run.replay(two_lines(3, 2), record) fails :wrong_block_count(muon)
 }
@@ -397,4 +397,5 @@ test text_of {
   :backward_range(7, 4)          => "blocks 7 to 4 run backward"
   :unknown_block(7)              => "block 7 hasn't begun"
   :sum_too_large                 => "a sum over those blocks is too large to count"
+  :block_counts_differ(4, 1, 7)  => "in the record, line 0 has 1 block and line 4 has 7"
 }

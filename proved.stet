@@ -82,7 +82,7 @@ fn line_blamed_by(problem: Problem) -> Int? {
     :wrong_block_count(line) | :differs_from_menu(line) | :impossible_tally(line, _) => line
     :no_lines | :duplicate_name(_) | :unknown_name(_) | :wrong_prescale_count(_, _) => none
     :bypass_banned | :wrong_line_count(_, _) | :too_many_events => none
-    :wrong_event_tally_count(_, _) | :impossible_events(_) => none
+    :block_counts_differ(_, _, _) | :wrong_event_tally_count(_, _) | :impossible_events(_) => none
     :backward_range(_, _) | :unknown_block(_) | :sum_too_large => none
   }
 }

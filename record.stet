@@ -139,8 +139,11 @@ fn Record.replay_lines(self, menu: read Menu?) -> List<Line> fails Problem {
 
   var lines = List<Line>()
   for number, recorded in @lines {
-    if recorded.blocks.is_empty() or recorded.blocks.size != @lines[0].blocks.size {
-      fail :wrong_block_count(number)
+    if recorded.blocks.is_empty() { fail :wrong_block_count(number) }
+
+    // The record can't show which of the two is damaged.
+    if recorded.blocks.size != @lines[0].blocks.size {
+      fail :block_counts_differ(number, @lines[0].blocks.size, recorded.blocks.size)
     }
 
     if menu is some(given) and not given.matches(number, recorded) {
@@ -271,8 +274,13 @@ pub spec fn Record.cannot_reopen_for(self, problem: Problem) -> Bool {
 // The record has this problem whatever the menu.
 spec fn Record.has_fault(self, problem: Problem) -> Bool {
   match problem {
-    :wrong_block_count(number) => @lines.get(number) is some(line)
-      and (line.blocks.size == 0 or line.blocks.size != @lines[0].blocks.size)
+    :wrong_block_count(number) => @lines.get(number) is some(line) and line.blocks.size == 0
+    :block_counts_differ(number, line_0_blocks, line_blocks) => @lines.get(number) is some(line)
+      and line_0_blocks == @lines[0].blocks.size
+      and line_blocks == line.blocks.size
+      and line_0_blocks != line_blocks
+      and min(line_0_blocks, line_blocks) > 0
+      and every earlier in 0..number { @lines[earlier].blocks.size == line_0_blocks }
     :impossible_tally(number, block) =>
       @lines.get(number) is some(line) and line.first_breaks_rules_in(block)
     :wrong_event_tally_count(blocks, tallies) => @lines.size > 0
