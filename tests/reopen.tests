@@ -142,6 +142,25 @@ test "a calibration record doesn't reopen, even if it has flagged nothing yet" {
   expect Run.reopen(Run.new(menu).record()) fails :bypass_banned
 }
 
+fn calibration_record(bypassed: [Text]) -> Record {
+  var run = Run.new(three_lines(bypassed: bypassed))
+  _ = offer_six(edit run)
+  run.record()
+}
+
+test "a calibration record's refusal says what it is, and what it needs" {
+  expect Run.reopen(calibration_record(each(["jet"], ["met", "jet"]))) fails reason
+    and "{reason}"
+      == "this is a calibration record, whose first bypassed line is line 1,"
+        + " and it needs a replay under a menu that bypasses the same lines"
+}
+
+test "a damaged calibration record is refused for its damage" {
+  var record = calibration_record(["jet"])
+  record.lines[jet].blocks[0].candidates = 9
+  expect Run.reopen(record) fails :impossible_tally(jet, 0)
+}
+
 test "editing a record's flag for bypass is no way in or out" {
   var record = run_of_two_blocks(three_lines(bypassed: each([], ["jet"]))).record()
   record.lines[jet].is_bypassed = not record.lines[jet].is_bypassed
