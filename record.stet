@@ -261,12 +261,12 @@ pub spec fn Record.has_problem(self, problem: Problem, menu: Menu) -> Bool {
   }
 }
 
-// What reopening's refusal says about the record is true.
+// What reopening's refusal says about the record is true. The caller gave no menu, so no reason
+// that speaks of theirs can be.
 pub spec fn Record.cannot_reopen_for(self, problem: Problem) -> Bool {
   match problem {
     :no_lines => @lines.size == 0
     :duplicate_name(name) => @lines.count(line => line.name == name) >= 2
-    :bypass_banned => @is_possible() and @has_bypassed_line()
     else => @makes_a_menu() and @has_fault(problem)
   }
 }
