@@ -1,7 +1,7 @@
 # Notes
 
 ## Open questions about the spec
-- Should a calibration record reopen without a menu? The ticket asks that a record reopen, and doesn't mention bypass. But that run would have bypassed lines with no call of `with_bypass`, even in a program that bans it, against rule 7. So `Run.reopen` refuses such a record, and it still needs `Run.replay` and its calibration menu. A second call that's marked as an opt-out could reopen it, but rule 7 would have to change, and so would each program that bans `with_bypass` by name.
+- Should differing numbers of blocks be named ahead of a record's other faults? As built, lines are checked in order. So if line 0 has an extra block that no counter could have made, the reason names that block of line 0, and not the two numbers.
 
 ## Rules that must always hold
 1. After k candidates on a line with prescale N, counted from its last reset, exactly k / N (rounded down) have been accepted: the Nth, the 2Nth, and so on.
@@ -26,7 +26,7 @@
 - There's no prescale of 0, so a line can't be switched off. A program that passes a 0 without `Prescale.of` panics.
 - A replay starts from the record alone, and needs no stream. A record has no checksum, so a replay only refuses one that no run could have made.
 - A record doesn't say whether its menu allowed bypass, so a reopened run's menu always bans it. If the saved run's menu allowed bypass and didn't use it, the two runs differ in that alone.
-- Reopening refuses a record for its menu first (no lines, or a repeated name), then for what a replay would refuse, and last, with `bypass_banned`, for having a bypassed line.
+- Reopening refuses a record for its menu first (no lines, or a repeated name), then for what a replay would refuse, and last for being a calibration record, which never reopens. That reason names the lowest-numbered bypassed line, and says that the record needs a replay under a menu that bypasses the same lines.
 - A record's lines are checked in order, and the first fault is the one that's named. A line is checked for having no blocks, then for having as many as line 0, then against the menu, and then for its tallies.
 - If a line's number of blocks differs from line 0's, the reason gives both lines and both numbers, and calls neither wrong. A line with no blocks is refused by itself.
 - A menu needs at least one line, and its lines' names have to differ.

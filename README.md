@@ -131,7 +131,7 @@ fn main() {
 
 `run.menu` has the record's lines in order, each with its prescale in block 0. A record is refused if its lines can't make a menu, or for what a replay would refuse. With no menu to compare it with, a changed name goes unnoticed, and so may a changed starting prescale or a line that's lost or moved. So use `Run.replay` if you know which menu to expect.
 
-The menu always bans bypass. So a calibration record is refused with `:bypass_banned`, and needs `Run.replay` and a menu from `with_bypass`. You can build that menu from `record.lines`.
+The menu always bans bypass. So a calibration record is refused with `:calibration_record`, which names its first bypassed line. It needs `Run.replay` and a menu from `with_bypass`. You can build that menu from `record.lines`.
 
 ## What's proved
 **Counters and blocks**

@@ -59,6 +59,7 @@ pub type Problem =
   | unknown_block(Int)
   | sum_too_large
   | block_counts_differ(line: Int, line_0_blocks: Size, line_blocks: Size)
+  | calibration_record(first_bypassed: Int)
 
 pub Problem is Shown {
   fn text(self) -> Text {
@@ -90,6 +91,9 @@ pub Problem is Shown {
       :block_counts_differ(line, line_0_blocks, line_blocks) =>
         "in the record, line 0 has {line_0_blocks.with_noun("block", "blocks")}"
           + " and line {line} has {line_blocks}"
+      :calibration_record(line) =>
+        "this is a calibration record, whose first bypassed line is line {line},"
+          + " and it needs a replay under a menu that bypasses the same lines"
     }
   }
 }

@@ -398,4 +398,5 @@ test text_of {
   :unknown_block(7)              => "block 7 hasn't begun"
   :sum_too_large                 => "a sum over those blocks is too large to count"
   :block_counts_differ(4, 1, 7)  => "in the record, line 0 has 1 block and line 4 has 7"
+  :calibration_record(4)         => "this is a calibration record, whose first bypassed line is line 4, and it needs a replay under a menu that bypasses the same lines"
 }

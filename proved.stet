@@ -43,7 +43,11 @@ pub fn reopening_keeps_the_record(record: Record) -> Record fails Problem {
 // Every run with no bypassed line reopens from its saved record, and stands where it stood.
 pub fn reopen_saved_record(run: Run) -> Run fails Problem | json.Error {
   claim succeeds == every line in run.lines { not line.is_bypassed }
-  claim if fails { fails Problem.bypass_banned }
+  claim if fails {
+    fails Problem.calibration_record(first)
+      and run.lines.find_where(line => line.is_bypassed) == first
+  }
+
   claim if succeeds {
     stand_alike(result, run) and result.menu.lines == run.menu.lines
   }
@@ -81,7 +85,7 @@ fn line_blamed_by(problem: Problem) -> Int? {
     :unknown_line(line) | :block_is_full(line) | :repeated_line(line) => line
     :wrong_block_count(line) | :differs_from_menu(line) | :impossible_tally(line, _) => line
     :no_lines | :duplicate_name(_) | :unknown_name(_) | :wrong_prescale_count(_, _) => none
-    :bypass_banned | :wrong_line_count(_, _) | :too_many_events => none
+    :bypass_banned | :calibration_record(_) | :wrong_line_count(_, _) | :too_many_events => none
     :block_counts_differ(_, _, _) | :wrong_event_tally_count(_, _) | :impossible_events(_) => none
     :backward_range(_, _) | :unknown_block(_) | :sum_too_large => none
   }

@@ -112,7 +112,10 @@ pub fn Run.reopen(record: Record) -> Run fails Problem {
   record.check_events()
 
   // This comes last, so that a damaged record isn't taken for a calibration record.
-  if record.lines.any(line => line.is_bypassed) { fail :bypass_banned }
+  if record.lines.find_where(line => line.is_bypassed) is some(number) {
+    fail :calibration_record(number)
+  }
+
   Run { menu, lines, block: record.event_tallies.size - 1, event_tallies: record.event_tallies }
 }
 
@@ -267,6 +270,10 @@ pub spec fn Record.cannot_reopen_for(self, problem: Problem) -> Bool {
   match problem {
     :no_lines => @lines.size == 0
     :duplicate_name(name) => @lines.count(line => line.name == name) >= 2
+    :calibration_record(number) => @is_possible()
+      and @lines.get(number) is some(line)
+      and line.is_bypassed
+      and every earlier in 0..number { not @lines[earlier].is_bypassed }
     else => @makes_a_menu() and @has_fault(problem)
   }
 }

@@ -35,7 +35,7 @@ fn as_calibration(take record: Record) -> Record {
 }
 
 fn is_refused_for_bypass(record: Record) -> Bool {
-  _ = Run.reopen(record) catch problem { return problem == :bypass_banned }
+  _ = Run.reopen(record) catch problem { return problem == :calibration_record(0) }
   false
 }
 

@@ -49,7 +49,7 @@ test "a binary calibration record needs its calibration menu" {
   expect record == run.record()
   expect Run.replay(run.menu, record) == run
   expect Run.replay(run_a().menu, record) fails :differs_from_menu(jet)
-  expect Run.reopen(record) fails :bypass_banned
+  expect Run.reopen(record) fails :calibration_record(jet)
 }
 
 test "any record reads back from inside a caller's type" (record: Record) {

@@ -220,11 +220,11 @@ test "a run agrees with the model" (
         run = Run.replay(menu, json.decode_strict<Record>(json.encode(run.record())))
       :save_and_reopen => {
         record = json.decode_strict<Record>(json.encode(run.record()))
-        if bypassed_line is none {
+        if bypassed_line is some(line) {
+          expect Run.reopen(record) fails :calibration_record(line)
+        } else {
           run = Run.reopen(record)
           expect run.record() == record and run.menu.lines == menu.lines
-        } else {
-          expect Run.reopen(record) fails :bypass_banned
         }
       }
     }

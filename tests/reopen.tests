@@ -136,10 +136,15 @@ test "whole events that contradict a line's tally don't reopen" {
   expect Run.reopen(record) fails :impossible_events(0)
 }
 
+fn first_bypassed_in(menu: Menu) -> Int {
+  menu.bypassed.map(name => menu.line_number(name)).min() else panic("no line is bypassed")
+}
+
 test "a calibration record doesn't reopen, even if it has flagged nothing yet" {
   menu = three_lines(bypassed: each(["mu"], ["jet"], ["met"], ["met", "mu", "jet"]))
-  expect Run.reopen(run_of_two_blocks(menu).record()) fails :bypass_banned
-  expect Run.reopen(Run.new(menu).record()) fails :bypass_banned
+  first = first_bypassed_in(menu)
+  expect Run.reopen(run_of_two_blocks(menu).record()) fails :calibration_record(first)
+  expect Run.reopen(Run.new(menu).record()) fails :calibration_record(first)
 }
 
 fn calibration_record(bypassed: [Text]) -> Record {
@@ -236,7 +241,7 @@ fn expect_reopens_as_it_replays(record: Record) {
   if replayed.menu.bypassed.is_empty() {
     expect Run.reopen(record).lines == replayed.lines and Run.reopen(record).record() == record
   } else {
-    expect Run.reopen(record) fails :bypass_banned
+    expect Run.reopen(record) fails :calibration_record(first_bypassed_in(replayed.menu))
   }
 }
 
