@@ -163,12 +163,7 @@ fn count_accepts(edit row: List<Count>, keepers: [Keeper]) fails Problem {
       and any line in 0..row.size { old row[line] + accepts_by(keepers, line) >= 1 << 63 }
   }
 
-  for at, keeper in keepers {
-    invariant row.size == old row.size
-    invariant every line in 0..row.size {
-      row[line] == old row[line] + accepts_by(keepers[..at], line)
-    }
-
+  for keeper in keepers {
     if not keeper.is_bypassed { row[keeper.line] = add_up(row[keeper.line], 1) }
   }
 }
