@@ -36,7 +36,7 @@
 - `with_bypass` replaces a menu's bypassed lines. With no names it clears them, and the menu still allows bypass. A menu that bans bypass refuses even that call.
 - Two runs are equal only if their menus are, down to `allows_bypass` and the order of the names given to `with_bypass`. Their records can be equal even so.
 - A record's JSON needs every field. One that's missing is refused, and never taken for 0, false or empty. A record from before whole events has neither `version` nor `event_tallies`, and loads as a run with no whole events. One that has just one of the two, or a `null` in either, is refused.
-- A record can be saved in binary or any other format, by itself or inside a caller's type. One from before whole events loads from those too, and one with just one of the two new fields is refused. Binary can't tell a field that's none from one that's missing.
+- A record can be saved by itself as JSON or in binary, and inside a caller's type in that type's format. In binary too, one with neither of the two new fields is from before whole events, and one with just one is refused. Binary can't tell a field that's none from one that's missing.
 - A record's whole events have to be in their lines' tallies, in the same block and order, and with the same flags. Whatever else a tally holds is taken to have been offered singly.
 - A line counts up to 2^63 - 1 candidates in one block, and refuses more until the next. A batch that doesn't fit is refused whole.
 - A whole event is refused if it names an unknown line, names a line twice, or would take a line's candidates or the block's whole events past 2^63 - 1. If several lines are at fault, the reason names the lowest-numbered, and a line's fault comes before the block's.

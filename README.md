@@ -54,7 +54,7 @@ A call that's refused fails with a `Problem`, and changes nothing. A run holds a
 A replay refuses a record that no run of the menu could have made, such as one whose whole events aren't in its lines' tallies. It can't see a change that leaves the record possible, such as another event number, one more vetoed candidate, another waiting prescale, the loss of the run's last blocks, or a lost whole event, which then passes for single offers. To find those, rerun the stream and compare the two records with `==`. A record that was saved before there were whole events still loads, from JSON or binary, as a run that had none.
 
 Two kinds of program need a step when they upgrade:
-- One that has run `stet accept` on a type that holds a record may be stopped with `old-bytes`, since Stet can't prove that the old files read as they did. Run the `stet accept` command that it prints. That changes no file of yours, and sound records still load.
+- One that has run `stet accept` on a type that holds a record may be stopped with `old-bytes`, since Stet can't prove that the old files read as they did. Run the `stet accept` command that it prints, with the words for "the same" if it offers them, and else with `Record:lost`. Neither converts or deletes any data, and sound records still load.
 - A `List<Record>` that was saved in binary before whole events doesn't load as that type. Read it as a `List<SavedRecord>`, and pass each item to `Record.from_stand_in`.
 
 ## Calibration
@@ -105,7 +105,7 @@ A whole event is one candidate on each line that it fired. Its `verdict()` is `:
 
 A line's `unique` count is the whole events that it accepted and no other line did. Keeping an event by bypass isn't accepting it. Offers to a single line can be mixed in, and are in that line's `candidates`, `accepted` and `bypassed`, but aren't whole events.
 
-To see which lines duplicate each other, call `overlap_table`, and not `overlap` for each pair. The table takes 8 bytes a pair, so 500 lines need 2 MB, 10,000 need 800 MB, and 100,000 would need 80 GB. Its time is that of filling it with zeros, and then for each kept event, a step for each pair of lines that kept it. A million events that each fired two of 500 lines take about 20 ms.
+To see which lines duplicate each other, call `overlap_table`, and not `overlap` for each pair. The table takes 8 bytes a pair, so 500 lines need 2 MB, 10,000 need 800 MB, and 100,000 would need 80 GB. Its time is that of filling it with zeros, and then for each kept event, a step for each pair of lines that kept it. A million events that each fired two of 500 lines take about 20 ms, and 50,000 that were each accepted by all 500 take about 10 s.
 
 ## Reopening a run
 A record holds each line's name and starting prescale, so you don't need its menu to report on it or go on with it.
@@ -186,4 +186,4 @@ The two rules that give two runs "the same offers" are proved for offers made on
   - Binary from before whole events loads too, and a program can keep a record in a type of its own, as JSON, in binary or as a store's row.
   - The wording of each refusal, the names in a record's JSON, and the examples above.
 
-Tests also compare whole runs with a plain model. The figures for memory were measured by hand, and nothing checks them. The same goes for a table's 20 ms, and for reopening's time, which is about that of `Menu.new` and a replay.
+Tests also compare whole runs with a plain model. The figures for memory were measured by hand, and nothing checks them. The same goes for those two times for a table, and for reopening's time, which is about that of `Menu.new` and a replay.
