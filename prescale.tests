@@ -1,54 +1,50 @@
-const muon = 0
-const jet = 1
+import ./tests/sample {
+  accept, jet, mu, numbered, two_lines_allowing_bypass, two_lines_banning_bypass,
+}
 
-fn two_lines(muon_prescale: Prescale, jet_prescale: Prescale) -> Menu {
-  Menu.new([
-    MenuLine { name: "muon", prescale: muon_prescale },
-    MenuLine { name: "jet", prescale: jet_prescale },
-  ])
+fn new_run(mu_prescale: Prescale, jet_prescale: Prescale) -> Run {
+  Run.new(two_lines_banning_bypass(mu_prescale, jet_prescale))
 }
 
 fn events_of(kept: [Kept]) -> List<u64> { kept.map(each => each.event) }
 
-fn accept(event: u64) -> Kept { Kept { event, is_bypassed: false } }
-
 test "each line accepts every Nth of its own candidates" {
-  var run = Run.new(two_lines(2, 3))
+  var run = new_run(2, 3)
   for event in u64(1)..=12 {
     _ = run.offer(jet, event)
-    if event % 2 == 1 { _ = run.offer(muon, event) }
+    if event % 2 == 1 { _ = run.offer(mu, event) }
   }
 
-  expect events_of(run.lines[muon].current.kept) == [3, 7, 11]
+  expect events_of(run.lines[mu].current.kept) == [3, 7, 11]
   expect events_of(run.lines[jet].current.kept) == [3, 6, 9, 12]
   expect run.lines.map(line => line.current.candidates) == [6, 12]
 }
 
 test "an offer returns its verdict" {
-  var run = Run.new(two_lines(2, 1))
-  expect run.offer(muon, 7) == :vetoed
+  var run = new_run(2, 1)
+  expect run.offer(mu, 7) == :vetoed
   expect run.offer(jet, 7) == :accepted
-  expect run.offer(muon, 8) == :accepted
+  expect run.offer(mu, 8) == :accepted
 }
 
 test "a line is found by its name" {
-  menu = two_lines(2, 3)
+  menu = two_lines_banning_bypass(2, 3)
   expect menu.line_number("jet") == jet
   expect menu.line_number("tau") fails :unknown_name("tau")
 }
 
 test "a menu can't have two lines of one name" {
-  lines = two_lines(2, 3).lines + [MenuLine { name: "muon", prescale: 5 }]
-  expect Menu.new(lines) fails :duplicate_name("muon")
+  lines = two_lines_banning_bypass(2, 3).lines + [MenuLine { name: "mu", prescale: 5 }]
+  expect Menu.new(lines) fails :duplicate_name("mu")
 }
 
 expect Menu.new([]) fails :no_lines
 
 test "an offer to an unknown line is refused" {
-  var run = Run.new(two_lines(2, 3))
+  var run = new_run(2, 3)
   line = each(-1, 2)
   expect run.offer(line, 7) fails :unknown_line(line)
-  expect run == Run.new(two_lines(2, 3))
+  expect run == new_run(2, 3)
 }
 
 fn offer_range(edit run: Run, line: Int, first: u64, last: u64) {
@@ -60,45 +56,45 @@ fn events_in_block(run: Run, line: Int, block: Int) -> List<u64> {
 }
 
 test "new prescales wait for the block boundary" {
-  var run = Run.new(two_lines(2, 3))
-  offer_range(edit run, muon, 1, 3)
+  var run = new_run(2, 3)
+  offer_range(edit run, mu, 1, 3)
   run.schedule([3, 3])
-  offer_range(edit run, muon, 4, 9)
+  offer_range(edit run, mu, 4, 9)
   run.next_block()
-  offer_range(edit run, muon, 10, 16)
+  offer_range(edit run, mu, 10, 16)
 
-  expect events_in_block(run, muon, 0) == [2, 4, 6, 8]
-  expect events_in_block(run, muon, 1) == [12, 15]
+  expect events_in_block(run, mu, 0) == [2, 4, 6, 8]
+  expect events_in_block(run, mu, 1) == [12, 15]
 }
 
 test "only a line whose prescale changes is reset" {
-  var run = Run.new(two_lines(3, 3))
-  for line in [muon, jet] { offer_range(edit run, line, 1, 2) }
+  var run = new_run(3, 3)
+  for line in [mu, jet] { offer_range(edit run, line, 1, 2) }
   run.schedule([4, 3])
   run.next_block()
   expect run.lines.map(line => line.counter.value) == [0, 2]
 }
 
 test "a rare line accepts in the end, though no block has N candidates" {
-  var run = Run.new(two_lines(5, 1))
+  var run = new_run(5, 1)
   for event in u64(1)..=10 {
-    expect (run.offer(muon, event) == :accepted) == (event == 5 or event == 10)
+    expect (run.offer(mu, event) == :accepted) == (event == 5 or event == 10)
     run.next_block()
   }
 }
 
 test "a rare line never accepts, if its prescale changes before each Nth candidate" {
-  var run = Run.new(two_lines(5, 1))
+  var run = new_run(5, 1)
   for prescale in [6, 5, 6, 5] {
-    expect run.offer_batch(muon, [1, 2, 3, 4]).is_empty()
+    expect run.offer_batch(mu, [1, 2, 3, 4]).is_empty()
     run.schedule([prescale, 1])
     run.next_block()
   }
 }
 
 test "the last set that's scheduled wins, and stays for later blocks" {
-  var run = Run.new(two_lines(3, 3))
-  offer_range(edit run, muon, 1, 2)
+  var run = new_run(3, 3)
+  offer_range(edit run, mu, 1, 2)
   run.schedule([7, 7])
   run.schedule([3, 5])
   run.next_block()
@@ -107,14 +103,14 @@ test "the last set that's scheduled wins, and stays for later blocks" {
 }
 
 test "a set needs one prescale for each line" {
-  var run = Run.new(two_lines(2, 3))
+  var run = new_run(2, 3)
   expect run.schedule([5]) fails :wrong_prescale_count(2, 1)
   expect run.schedule([5, 5, 5]) fails :wrong_prescale_count(2, 3)
-  expect run == Run.new(two_lines(2, 3))
+  expect run == new_run(2, 3)
 }
 
 test "each block has its own tally, even if it was empty" {
-  var run = Run.new(two_lines(2, 3))
+  var run = new_run(2, 3)
   run.next_block()
   offer_range(edit run, jet, 1, 4)
 
@@ -125,76 +121,68 @@ test "each block has its own tally, even if it was empty" {
   expect line.tally(2) is none and line.tally(-1) is none
 }
 
-fn numbered(first: u64, last: u64) -> List<u64> {
-  var events = List<u64>()
-  for event in first..=last { events.push(event) }
-  events
-}
-
 test "a batch returns what it kept, and the next one goes on counting" {
-  var run = Run.new(two_lines(4, 1))
-  expect events_of(run.offer_batch(muon, numbered(1, 10))) == [4, 8]
-  expect run.offer_batch(muon, []).is_empty()
-  expect run.offer_batch(muon, [11]).is_empty()
-  expect events_of(run.offer_batch(muon, numbered(12, 16))) == [12, 16]
-  expect events_in_block(run, muon, 0) == [4, 8, 12, 16]
+  var run = new_run(4, 1)
+  expect events_of(run.offer_batch(mu, numbered(1, 10))) == [4, 8]
+  expect run.offer_batch(mu, []).is_empty()
+  expect run.offer_batch(mu, [11]).is_empty()
+  expect events_of(run.offer_batch(mu, numbered(12, 16))) == [12, 16]
+  expect events_in_block(run, mu, 0) == [4, 8, 12, 16]
 }
 
 test "a batch equals its candidates one by one, wherever it's split" {
   for prescale in 1..=5 {
     for split in 0..=12 {
-      var batched = Run.new(two_lines(prescale, 1)), stepped = Run.new(two_lines(prescale, 1))
+      var batched = new_run(prescale, 1), stepped = new_run(prescale, 1)
       events = numbered(1, 12)
-      kept = batched.offer_batch(muon, events[..split]) + batched.offer_batch(muon, events[split..])
-      expect kept == stepped.offer_each(muon, events) and batched == stepped
+      kept = batched.offer_batch(mu, events[..split]) + batched.offer_batch(mu, events[split..])
+      expect kept == stepped.offer_each(mu, events) and batched == stepped
     }
   }
 }
 
 test "event numbers may repeat, and come in any order" {
-  var run = Run.new(two_lines(2, 1))
+  var run = new_run(2, 1)
   largest = u64.max_value()
-  expect events_of(run.offer_batch(muon, [9, largest, 5, 0, 0, 0])) == [largest, 0, 0]
+  expect events_of(run.offer_batch(mu, [9, largest, 5, 0, 0, 0])) == [largest, 0, 0]
 }
 
 test "the largest prescale vetoes a whole batch" {
-  var run = Run.new(two_lines(Int.max_value(), 1))
-  expect run.offer_batch(muon, numbered(1, 5)).is_empty() and run.lines[muon].counter.value == 5
+  var run = new_run(Int.max_value(), 1)
+  expect run.offer_batch(mu, numbered(1, 5)).is_empty() and run.lines[mu].counter.value == 5
 }
 
 test "even an empty batch needs a real line" {
-  var run = Run.new(two_lines(2, 3))
+  var run = new_run(2, 3)
   expect run.offer_batch(2, []) fails :unknown_line(2)
 }
 
-fn calibration_menu() -> Menu { Menu.new(two_lines(3, 2).lines, allows_bypass: true) }
-
 test "a bypassed line keeps everything, and flags what its prescale vetoes" {
-  var run = Run.new(calibration_menu().with_bypass(["muon"]))
-  expect run.offer(muon, 1) == :bypassed
-  expect run.offer_batch(muon, [2, 3, 4]) == [
+  var run = Run.new(two_lines_allowing_bypass(bypassed: ["mu"]))
+  expect run.offer(mu, 1) == :bypassed
+  expect run.offer_batch(mu, [2, 3, 4]) == [
     Kept { event: 2, is_bypassed: true },
     Kept { event: 3, is_bypassed: false },
     Kept { event: 4, is_bypassed: true },
   ]
 
-  tally = run.lines[muon].current
+  tally = run.lines[mu].current
   expect (tally.candidates, tally.accepted(), tally.bypassed()) == (4, 1, 3)
 }
 
 test "bypassing one line leaves the others prescaled" {
-  var run = Run.new(calibration_menu().with_bypass(["muon"]))
+  var run = Run.new(two_lines_allowing_bypass(bypassed: ["mu"]))
   expect run.offer(jet, 1) == :vetoed
   expect run.offer_batch(jet, [2, 3, 4]) == [accept(2), accept(4)]
 }
 
 test "without its flagged events, a calibration run is the production run" {
-  var calibration = Run.new(calibration_menu().with_bypass(["muon"]))
-  var production = Run.new(calibration_menu())
+  var calibration = Run.new(two_lines_allowing_bypass(bypassed: ["mu"]))
+  var production = Run.new(two_lines_allowing_bypass())
   for prescale in [3, 4, 4, 1, 2] {
     events = numbered(1, 7)
-    unflagged = calibration.offer_batch(muon, events).filter(kept => not kept.is_bypassed)
-    expect unflagged == production.offer_batch(muon, events)
+    unflagged = calibration.offer_batch(mu, events).filter(kept => not kept.is_bypassed)
+    expect unflagged == production.offer_batch(mu, events)
 
     calibration.schedule([prescale, 2])
     calibration.next_block()
@@ -204,47 +192,47 @@ test "without its flagged events, a calibration run is the production run" {
 }
 
 test "a menu bans bypass unless it allows it" {
-  expect two_lines(3, 2).with_bypass(["muon"]) fails :bypass_banned
-  expect two_lines(3, 2).with_bypass([]) fails :bypass_banned
+  expect two_lines_banning_bypass(3, 2).with_bypass(["mu"]) fails :bypass_banned
+  expect two_lines_banning_bypass(3, 2).with_bypass([]) fails :bypass_banned
 }
 
 test "a menu's bypass can be replaced, cleared and set again" {
-  muon_only = calibration_menu().with_bypass(["muon"])
-  jet_only = muon_only.with_bypass(["jet"])
+  mu_only = two_lines_allowing_bypass(bypassed: ["mu"])
+  jet_only = mu_only.with_bypass(["jet"])
   expect Run.new(jet_only).lines.map(line => line.is_bypassed) == [false, true]
 
   cleared = jet_only.with_bypass([])
-  expect cleared == calibration_menu()
-  expect cleared.with_bypass(["muon"]) == muon_only
+  expect cleared == two_lines_allowing_bypass()
+  expect cleared.with_bypass(["mu"]) == mu_only
 }
 
 test "a misspelled line isn't left prescaled without a word" {
-  expect calibration_menu().with_bypass(["muon", "jets"]) fails :unknown_name("jets")
+  expect two_lines_allowing_bypass().with_bypass(["mu", "jets"]) fails :unknown_name("jets")
 }
 
 // Ends in the middle of block 1, with a change of prescale waiting.
-fn sample_run(menu: Menu) -> Run {
+fn run_of_single_offers(menu: Menu) -> Run {
   var run = Run.new(menu)
-  for line in [muon, jet] { _ = run.offer_batch(line, numbered(1, 5)) }
+  for line in [mu, jet] { _ = run.offer_batch(line, numbered(1, 5)) }
   run.schedule([3, 4])
   run.next_block()
-  for line in [muon, jet] { _ = run.offer_batch(line, numbered(6, 9)) }
+  for line in [mu, jet] { _ = run.offer_batch(line, numbered(6, 9)) }
   run.schedule([2, 4])
   run
 }
 
 test "a record is saved as JSON, and replayed into a run that goes on as the first would" {
-  menu = calibration_menu().with_bypass(each([], ["muon"]))
-  var run = sample_run(menu)
+  menu = two_lines_allowing_bypass(bypassed: each([], ["mu"]))
+  var run = run_of_single_offers(menu)
   var replayed = Run.replay(menu, json.decode_strict<Record>(json.encode(run.record())))
   expect replayed == run
-  expect replayed.offer_batch(muon, numbered(10, 15)) == run.offer_batch(muon, numbered(10, 15))
+  expect replayed.offer_batch(mu, numbered(10, 15)) == run.offer_batch(mu, numbered(10, 15))
 }
 
 test "a record's JSON" {
   var run = Run.new(Menu.new([MenuLine { name: "muon", prescale: 2 }]))
-  _ = run.offer_batch(muon, [7, u64.max_value(), 9])
-  _ = run.offer_event(10, [muon])
+  _ = run.offer_batch(0, [7, u64.max_value(), 9])
+  _ = run.offer_event(10, [0])
   _ = run.offer_event(11, [])
   expect json.encode(run.record())
     == `{"version":2,"lines":[{"name":"muon","is_bypassed":false,"blocks":[`
@@ -254,7 +242,7 @@ test "a record's JSON" {
 }
 
 test "JSON with a prescale of 0 or a negative count isn't a record" {
-  saved = json.encode(sample_run(calibration_menu()).record())
+  saved = json.encode(run_of_single_offers(two_lines_allowing_bypass()).record())
   damaged = each(
     saved.replace(`"prescale":4`, `"prescale":0`),
     saved.replace(`"next_prescale":4`, `"next_prescale":0`),
@@ -266,8 +254,8 @@ test "JSON with a prescale of 0 or a negative count isn't a record" {
 }
 
 test "JSON that has lost a block's count of candidates isn't a record" {
-  var run = Run.new(two_lines(5, 1))
-  _ = run.offer_batch(muon, [1, 2, 3])
+  var run = new_run(5, 1)
+  _ = run.offer_batch(mu, [1, 2, 3])
   damaged = json.encode(run.record()).replace(`"candidates":3,`, "")
   expect json.decode_strict<Record>(damaged) fails json.Error { cause: :missing, .. }
 }
@@ -275,7 +263,7 @@ test "JSON that has lost a block's count of candidates isn't a record" {
 test "no field of a record is ever guessed" (drawn: Record) {
   // With plain names for the lines, each `":` in the JSON ends the name of a field.
   var record = copy drawn
-  for edit line in record.lines { line.name = "muon" }
+  for edit line in record.lines { line.name = "mu" }
 
   saved = json.encode(record)
   for at in 0..saved.size {
@@ -296,36 +284,39 @@ test "any record reads back as README.md says to read it" (record: Record) {
 }
 
 test "a calibration record can't be replayed under a production menu" {
-  var record = sample_run(calibration_menu().with_bypass(["jet"])).record()
-  expect Run.replay(two_lines(3, 2), record) fails :differs_from_menu(jet)
+  var record = run_of_single_offers(two_lines_allowing_bypass(bypassed: ["jet"])).record()
+  expect Run.replay(two_lines_banning_bypass(3, 2), record) fails :differs_from_menu(jet)
 
   // Nor can it pass for a production record.
   record.lines[jet].is_bypassed = false
-  expect Run.replay(two_lines(3, 2), record) fails :impossible_tally(jet, 0)
+  expect Run.replay(two_lines_banning_bypass(3, 2), record) fails :impossible_tally(jet, 0)
 }
 
 test "a record of another menu is refused" {
-  var record = sample_run(two_lines(3, 2)).record()
-  expect Run.replay(two_lines(3, 5), record) fails :differs_from_menu(jet)
-  record.lines[muon].name = "tau"
-  expect Run.replay(two_lines(3, 2), record) fails :differs_from_menu(muon)
-  expect Run.replay(two_lines(3, 2), Record.of_lines([])) fails :wrong_line_count(2, 0)
+  var record = run_of_single_offers(two_lines_banning_bypass(3, 2)).record()
+  expect Run.replay(two_lines_banning_bypass(3, 5), record) fails :differs_from_menu(jet)
+  record.lines[mu].name = "tau"
+  expect Run.replay(two_lines_banning_bypass(3, 2), record) fails :differs_from_menu(mu)
+  expect Run.replay(two_lines_banning_bypass(3, 2), Record.of_lines([])) fails :wrong_line_count(
+    2,
+    0,
+  )
 }
 
 test "a record with a block missing is refused" {
-  var record = sample_run(two_lines(3, 2)).record()
+  var record = run_of_single_offers(two_lines_banning_bypass(3, 2)).record()
   _ = record.lines[jet].blocks.pop()
-  expect Run.replay(two_lines(3, 2), record) fails :block_counts_differ(jet, 2, 1)
+  expect Run.replay(two_lines_banning_bypass(3, 2), record) fails :block_counts_differ(jet, 2, 1)
   for edit line in record.lines { line.blocks.clear() }
-  expect Run.replay(two_lines(3, 2), record) fails :wrong_block_count(muon)
+  expect Run.replay(two_lines_banning_bypass(3, 2), record) fails :wrong_block_count(mu)
 }
 
 type Damage = lost_event | extra_event | flipped_flag | more_candidates
 
 test "a tally that no counter could have made is refused" {
-  menu = calibration_menu().with_bypass(["muon"])
-  var record = sample_run(menu).record()
-  line = each(muon, jet)
+  menu = two_lines_allowing_bypass(bypassed: ["mu"])
+  var record = run_of_single_offers(menu).record()
+  line = each(mu, jet)
   block = each(0, 1)
   edit tally = record.lines[line].blocks[block]
   var kept = copy tally.kept
@@ -343,8 +334,8 @@ test "a tally that no counter could have made is refused" {
 type Alteration = event_number | vetoed_count | waiting_prescale | last_block
 
 test "a change that leaves a record possible gets past a replay, and a rerun finds it" {
-  menu = two_lines(3, 2)
-  var record = sample_run(menu).record()
+  menu = two_lines_banning_bypass(3, 2)
+  var record = run_of_single_offers(menu).record()
   match each(Alteration.all) {
     :event_number => record.lines[jet].blocks[0] = Tally.new(2, 5, [accept(3), accept(4)])
     :vetoed_count => record.lines[jet].blocks[1].candidates += 1
@@ -356,21 +347,21 @@ test "a change that leaves a record possible gets past a replay, and a rerun fin
   }
 
   expect Run.replay(menu, record).record() == record
-  expect sample_run(menu).record() != record
+  expect run_of_single_offers(menu).record() != record
 }
 
 test "a block whose count is full refuses more, until the next block" {
   largest = Int.max_value()
-  menu = two_lines(largest, 1)
+  menu = two_lines_banning_bypass(largest, 1)
   var record = Run.new(menu).record()
-  record.lines[muon].blocks[0].candidates = largest - 1
+  record.lines[mu].blocks[0].candidates = largest - 1
 
   var run = Run.replay(menu, record)
-  expect run.offer_batch(muon, [1, 2]) fails :block_is_full(muon)
-  expect run.offer(muon, 1) == :accepted
-  expect run.offer(muon, 2) fails :block_is_full(muon)
+  expect run.offer_batch(mu, [1, 2]) fails :block_is_full(mu)
+  expect run.offer(mu, 1) == :accepted
+  expect run.offer(mu, 2) fails :block_is_full(mu)
   run.next_block()
-  expect run.offer(muon, 2) == :vetoed
+  expect run.offer(mu, 2) == :vetoed
 }
 
 fn text_of(problem: Problem) -> Text { "{problem}" }

@@ -3,7 +3,7 @@
 import bytes { Bytes }
 import codec
 import prescale { Menu, MenuLine, Record, Run, SavedEventTally, SavedLine, SavedRecord }
-import ./sample { counts_in, jet, offer_six, run_a, run_b, three_lines }
+import ./sample { counts_in, jet, run_with_empty_block, six_event_run, three_lines_allowing_bypass }
 
 data Save is Bytes { record: Record }
 
@@ -38,17 +38,17 @@ test "an old binary list of records loads through their saved forms" {
 }
 
 test "a binary record reopens with its whole events" {
-  expect Run.reopen(load(save(run_b().record())) else panic("it didn't load")) == run_b()
+  expect Run.reopen(load(save(run_with_empty_block().record())) else panic("it didn't load"))
+    == run_with_empty_block()
 }
 
 test "a binary calibration record needs its calibration menu" {
-  var run = Run.new(three_lines(bypassed: ["jet"]))
-  _ = offer_six(edit run)
+  run = six_event_run(three_lines_allowing_bypass(bypassed: ["jet"]))
 
   record = load(save(run.record())) else panic("it didn't load")
   expect record == run.record()
   expect Run.replay(run.menu, record) == run
-  expect Run.replay(run_a().menu, record) fails :differs_from_menu(jet)
+  expect Run.replay(six_event_run().menu, record) fails :differs_from_menu(jet)
   expect Run.reopen(record) fails :calibration_record(jet)
 }
 
@@ -62,7 +62,7 @@ test "a record's bytes" {
     + "000602006000436a657403a203631f312838af0304a102430eaf2e000303006000436d657401a203631f312838"
     + "af0102a202430eaf2e00030006010060610261a20238afc1f6a302af2e71a302a102fc01430e000003a202fc01"
     + "430e0100020006a202fc01430e00000200066000"
-  expect load(saved) == run_b().record()
+  expect load(saved) == run_with_empty_block().record()
   for size in 0..saved.size by 2 { expect load(saved[..size]) is none }
 }
 
@@ -74,8 +74,9 @@ data Fields is Bytes {
 }
 
 test "a binary record that has lost one of its new fields can't pass for an old one" {
-  whole = bytes.try_decode<Fields>(bytes.encode(run_a().record())) else panic("it didn't load")
-  expect bytes.try_decode<Record>(bytes.encode(whole)) == run_a().record()
+  whole =
+    bytes.try_decode<Fields>(bytes.encode(six_event_run().record())) else panic("it didn't load")
+  expect bytes.try_decode<Record>(bytes.encode(whole)) == six_event_run().record()
 
   damaged = each(
     Fields { ..whole, version: none },

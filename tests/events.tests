@@ -1,11 +1,12 @@
 import prescale { Decision, Run }
 import ./sample {
   accepted_by, counts_in, events_firing, flagged_by, jet, met, mu, offer_sevens, offer_six,
-  run_with_room_for_events, run_with_room_on_mu, six_events, three_lines,
+  run_with_room_for_events, run_with_room_on_mu, six_event_run, six_events,
+  three_lines_allowing_bypass,
 }
 
 test "a whole event is accepted if any of its lines accepts it" {
-  var run = Run.new(three_lines())
+  var run = Run.new(three_lines_allowing_bypass())
   decisions = offer_six(edit run)
   expect decisions.map(each => each.verdict())
     == [:vetoed, :accepted, :accepted, :vetoed, :vetoed, :accepted]
@@ -20,7 +21,7 @@ test "a whole event is accepted if any of its lines accepts it" {
 }
 
 test "a whole event is bypassed if only bypassed lines keep it" {
-  var run = Run.new(three_lines(bypassed: ["jet"]))
+  var run = Run.new(three_lines_allowing_bypass(bypassed: ["jet"]))
   decisions = offer_six(edit run)
   expect decisions.map(each => each.verdict())
     == [:bypassed, :accepted, :accepted, :vetoed, :vetoed, :accepted]
@@ -35,9 +36,9 @@ test "a whole event is bypassed if only bypassed lines keep it" {
 }
 
 test "whole events leave the lines as single offers would" {
-  menu = three_lines(bypassed: each([], ["jet"]))
-  var whole = Run.new(menu), singly = Run.new(menu)
-  _ = offer_six(edit whole)
+  menu = three_lines_allowing_bypass(bypassed: each([], ["jet"]))
+  whole = six_event_run(menu)
+  var singly = Run.new(menu)
   _ = singly.offer_batch(mu, [1, 2, 5, 6])
   _ = singly.offer_batch(jet, [1, 2, 3, 6])
   _ = singly.offer_batch(met, [3, 6])
@@ -45,15 +46,15 @@ test "whole events leave the lines as single offers would" {
 }
 
 test "an event that names an unknown line, or a line twice, changes nothing" {
-  var run = Run.new(three_lines())
+  var run = Run.new(three_lines_allowing_bypass())
   expect run.offer_event(1, [met, 3]) fails :unknown_line(3)
   expect run.offer_event(1, [met, -1]) fails :unknown_line(-1)
   expect run.offer_event(1, [met, mu, met]) fails :repeated_line(met)
-  expect run == Run.new(three_lines())
+  expect run == Run.new(three_lines_allowing_bypass())
 }
 
 test "of several lines at fault, the lowest-numbered is named" {
-  var run = Run.new(three_lines())
+  var run = Run.new(three_lines_allowing_bypass())
   expect run.offer_event(1, [7, met, met, 5]) fails :repeated_line(met)
   expect run.offer_event(1, [7, 5, 5]) fails :unknown_line(5)
 }
@@ -70,15 +71,14 @@ test "an event is refused if one of its lines is full" {
 
 test "a block counts each whole event once, and holds those that were kept" {
   is_bypassed = each(false, true)
-  var run = Run.new(three_lines(bypassed: if is_bypassed { ["jet"] } else { [] }))
+  var run = Run.new(three_lines_allowing_bypass(bypassed: if is_bypassed { ["jet"] } else { [] }))
   decisions = offer_six(edit run)
   expect counts_in(run, 0) == (6, 3, if is_bypassed { 1 } else { 0 })
   expect run.event_tally(0)?.kept == decisions.filter(each => each.verdict() != :vetoed)
 }
 
 test "each block has its own whole events, and a number that's offered again is another" {
-  var run = Run.new(three_lines())
-  _ = offer_six(edit run)
+  var run = six_event_run(three_lines_allowing_bypass())
   decisions = offer_sevens(edit run)
   expect decisions.map(each => each.kept_by) == [[], [accepted_by(mu)], [accepted_by(jet)]]
   expect counts_in(run, 0) == (7, 3, 0) and counts_in(run, 1) == (2, 2, 0)
@@ -87,7 +87,7 @@ test "each block has its own whole events, and a number that's offered again is 
 }
 
 test "single offers move the same counters, but aren't whole events" {
-  var run = Run.new(three_lines())
+  var run = Run.new(three_lines_allowing_bypass())
   expect run.offer(mu, 1) == :vetoed
   expect run.offer_event(2, [mu]).verdict() == :accepted
   expect run.offer(met, 3) == :accepted
@@ -109,7 +109,7 @@ test "a block whose count of whole events is full refuses more, until the next b
 
 test "a batch returns the events that were kept, just as one by one, wherever it's split" {
   is_bypassed = each(false, true)
-  menu = three_lines(bypassed: if is_bypassed { ["jet"] } else { [] })
+  menu = three_lines_allowing_bypass(bypassed: if is_bypassed { ["jet"] } else { [] })
   var batched = Run.new(menu), stepped = Run.new(menu)
   events = six_events()
   split = each(0..=6)
@@ -120,10 +120,10 @@ test "a batch returns the events that were kept, just as one by one, wherever it
 }
 
 test "a batch is refused whole, with its first bad event's reason" {
-  var run = Run.new(three_lines())
+  var run = Run.new(three_lines_allowing_bypass())
   expect run.offer_events(events_firing([[met], [mu, mu], [7]])) fails :repeated_line(mu)
   expect run.offer_events(events_firing([[met], [7], [mu, mu]])) fails :unknown_line(7)
-  expect run == Run.new(three_lines())
+  expect run == Run.new(three_lines_allowing_bypass())
 }
 
 test "a batch's earlier events take up a line's room" {

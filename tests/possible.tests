@@ -7,7 +7,7 @@ import prescale { Decision, EventTally, Keeper, Kept, Menu, MenuLine, Run, Tally
 // A small record has at most this many whole events, and as many candidates on each line.
 const most = 2
 
-fn two_lines() -> Menu {
+fn two_unprescaled_lines() -> Menu {
   Menu.new([MenuLine { name: "a", prescale: 1 }, MenuLine { name: "b", prescale: 1 }])
 }
 
@@ -32,7 +32,7 @@ fn after_one_call(run: Run) -> List<Run> {
 }
 
 fn small_records_of_runs() -> Set<Text> {
-  var waiting: List<Run> = [Run.new(two_lines())], records = Set<Text>()
+  var waiting: List<Run> = [Run.new(two_unprescaled_lines())], records = Set<Text>()
   while waiting.pop() is some(run) {
     is_small = run.event_tallies[0].offered <= most
       and run.lines.all(line => line.current.candidates <= most)
@@ -73,7 +73,7 @@ test "a replay takes just those small records that some run makes" {
     decision(2, [0, 1]),
   ])
 
-  var record = Run.new(two_lines()).record(), replayed = 0
+  var record = Run.new(two_unprescaled_lines()).record(), replayed = 0
   for a in on_a_line {
     for b in on_a_line {
       record.lines[0].blocks[0] = Tally.new(1, a.size, a)
@@ -82,10 +82,10 @@ test "a replay takes just those small records that some run makes" {
         for offered in 0..=most {
           record.event_tallies[0] = EventTally.new(offered, kept)
           if made.has(json.encode(record)) {
-            expect Run.replay(two_lines(), record).record() == record
+            expect Run.replay(two_unprescaled_lines(), record).record() == record
             replayed += 1
           } else {
-            expect Run.replay(two_lines(), record) fails :impossible_events(0)
+            expect Run.replay(two_unprescaled_lines(), record) fails :impossible_events(0)
           }
         }
       }

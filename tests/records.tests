@@ -2,10 +2,13 @@
 
 import json
 import prescale { EventTally, Menu, MenuLine, Record, Run, Tally }
-import ./sample { accepted_by, counts_in, jet, met, mu, run_a, run_of_two_blocks, three_lines }
+import ./sample {
+  accepted_by, counts_in, jet, met, mu, run_of_two_blocks, six_event_run,
+  three_lines_allowing_bypass,
+}
 
 test "a record with whole events replays to an equal run, which can go on" {
-  menu = three_lines(bypassed: each([], ["jet"]))
+  menu = three_lines_allowing_bypass(bypassed: each([], ["jet"]))
   var run = run_of_two_blocks(menu)
   var replayed = Run.replay(menu, json.decode_strict<Record>(json.encode(run.record())))
   expect replayed == run
@@ -24,7 +27,7 @@ test "an old record loads as a run with no whole events" {
 }
 
 test "an old record of several blocks equals the record of its rerun" {
-  var run = Run.new(three_lines())
+  var run = Run.new(three_lines_allowing_bypass())
   for _ in 0..3 {
     _ = run.offer_batch(jet, [1, 2, 3, 4])
     run.next_block()
@@ -35,7 +38,7 @@ test "an old record of several blocks equals the record of its rerun" {
 }
 
 test "a new record that has lost one of its new fields can't pass for an old one" {
-  saved = json.encode(run_of_two_blocks(three_lines()).record())
+  saved = json.encode(run_of_two_blocks(three_lines_allowing_bypass()).record())
   (before_tallies, _) = saved.cut_text(`,"event_tallies"`)
   damaged = each(
     before_tallies + "}",
@@ -50,7 +53,7 @@ test "a new record that has lost one of its new fields can't pass for an old one
 }
 
 test "a null in either of the new fields doesn't make a record an old one" {
-  lines = `"lines":` + json.encode(run_a().record().lines)
+  lines = `"lines":` + json.encode(six_event_run().record().lines)
   fields = each(`"event_tallies":null`, `"version":null`, `"version":null,"event_tallies":null`)
   expect json.decode_strict<Record>("\{{lines},{fields}}") fails e
     and "{e}" == "must have both version 2 and event_tallies, or neither"
@@ -59,7 +62,8 @@ test "a null in either of the new fields doesn't make a record an old one" {
   expect old_report.offered == 0
   expect (old_report.lines[jet].candidates, old_report.lines[jet].accepted) == (4, 1)
 
-  report = Run.reopen(json.decode_strict<Record>(json.encode(run_a().record()))).report(0, 0)
+  report =
+    Run.reopen(json.decode_strict<Record>(json.encode(six_event_run().record()))).report(0, 0)
   expect (report.accepted, report.offered) == (3, 6)
 }
 
@@ -94,21 +98,24 @@ test "whatever fields are missing or null, only a whole record or its lines alon
 }
 
 test "a record needs whole events for each of its blocks, and no more" {
-  var record = run_of_two_blocks(three_lines()).record()
+  var record = run_of_two_blocks(three_lines_allowing_bypass()).record()
   tallies = each(0, 1, 3)
   record.event_tallies.push(EventTally.new())
   record.event_tallies.truncate(tallies)
-  expect Run.replay(three_lines(), record) fails :wrong_event_tally_count(2, tallies)
+  expect Run.replay(three_lines_allowing_bypass(), record) fails :wrong_event_tally_count(
+    2,
+    tallies,
+  )
 }
 
 test "a record is refused if an event is changed in a line's tally alone" {
-  var record = run_of_two_blocks(three_lines()).record()
+  var record = run_of_two_blocks(three_lines_allowing_bypass()).record()
   edit tally = record.lines[jet].blocks[0]
   var kept = copy tally.kept
   expect kept[0].event == 3
   kept[0].event = 33
   tally = Tally.new(tally.prescale, tally.candidates, kept)
-  expect Run.replay(three_lines(), record) fails :impossible_events(0)
+  expect Run.replay(three_lines_allowing_bypass(), record) fails :impossible_events(0)
 }
 
 type Damage =
@@ -125,7 +132,7 @@ type Damage =
   | events_out_of_order
 
 test "whole events that no run could have kept are refused" {
-  var record = run_of_two_blocks(three_lines()).record()
+  var record = run_of_two_blocks(three_lines_allowing_bypass()).record()
 
   // Event 2 was kept by mu, 3 by jet and met, and 6 by mu and met.
   var offered = record.event_tallies[0].offered, kept = copy record.event_tallies[0].kept
@@ -144,19 +151,19 @@ test "whole events that no run could have kept are refused" {
   }
 
   record.event_tallies[0] = EventTally.new(offered, kept)
-  expect Run.replay(three_lines(), record) fails :impossible_events(0)
+  expect Run.replay(three_lines_allowing_bypass(), record) fails :impossible_events(0)
 }
 
 test "a whole event that's moved to another block is refused" {
-  var record = run_of_two_blocks(three_lines()).record()
+  var record = run_of_two_blocks(three_lines_allowing_bypass()).record()
   var first = copy record.event_tallies[0].kept
   second = first.split_off(2) + record.event_tallies[1].kept
   record.event_tallies = [EventTally.new(6, first), EventTally.new(3, second)]
-  expect Run.replay(three_lines(), record) fails :impossible_events(1)
+  expect Run.replay(three_lines_allowing_bypass(), record) fails :impossible_events(1)
 }
 
 test "two lines can't disagree on the order of two whole events" {
-  menu = three_lines([1, 1, 1])
+  menu = three_lines_allowing_bypass([1, 1, 1])
   var run = Run.new(menu)
   for event in u64(1)..=2 { _ = run.offer_event(event, [mu, jet]) }
 
@@ -167,7 +174,7 @@ test "two lines can't disagree on the order of two whole events" {
 }
 
 test "a record replays though single offers and whole events share their numbers" {
-  menu = three_lines([1, 2, 1], ["jet"])
+  menu = three_lines_allowing_bypass([1, 2, 1], ["jet"])
   var run = Run.new(menu)
   for _ in 0..3 {
     _ = run.offer_batch(jet, [5, 5, 6])

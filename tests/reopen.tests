@@ -3,12 +3,13 @@
 import json
 import prescale { Decision, EventTally, Kept, Menu, MenuLine, Record, Run, Tally }
 import ./sample {
-  accepted_by, counts_in, jet, met, mu, offer_six, run_a, run_b, run_of_two_blocks, three_lines,
+  accepted_by, counts_in, jet, met, mu, run_of_two_blocks, run_with_empty_block, six_event_run,
+  three_lines_allowing_bypass,
 }
 
 // Ends in block 1, where jet has a new prescale and mu has one waiting.
-fn run_a_continued() -> Run {
-  var run = run_a()
+fn run_with_waiting_prescale() -> Run {
+  var run = six_event_run()
   run.schedule([2, 5, 1])
   run.next_block()
   for event in u64(7)..=9 { _ = run.offer(jet, event) }
@@ -18,8 +19,8 @@ fn run_a_continued() -> Run {
 }
 
 test "a saved record reopens to an equal run, which can go on" {
-  var run = Run.reopen(json.decode_strict<Record>(json.encode(run_a().record())))
-  expect run == run_a()
+  var run = Run.reopen(json.decode_strict<Record>(json.encode(six_event_run().record())))
+  expect run == six_event_run()
   expect run.menu.line_number("jet") == 1
   expect counts_in(run, 0) == (6, 3, 0)
   expect run.report(0, 0).lines.map(line => line.unique) == [1, 0, 0]
@@ -28,7 +29,7 @@ test "a saved record reopens to an equal run, which can go on" {
 }
 
 test "a reopened run has its open block, its counters and its waiting prescales" {
-  var run = Run.reopen(run_a_continued().record())
+  var run = Run.reopen(run_with_waiting_prescale().record())
   expect run.block == 1
   expect run.menu.lines.map(line => line.prescale) == [2, 3, 1]
   expect run.offer(mu, 11) == :accepted
@@ -47,9 +48,8 @@ test "a reopened run has its open block, its counters and its waiting prescales"
 }
 
 test "a reopened run's menu starts a fresh run as the first one started" {
-  var fresh = Run.new(Run.reopen(run_a_continued().record()).menu)
-  _ = offer_six(edit fresh)
-  expect fresh == run_a()
+  fresh = six_event_run(Run.reopen(run_with_waiting_prescale().record()).menu)
+  expect fresh == six_event_run()
 }
 
 test "an old record reopens as a run with no whole events" {
@@ -64,7 +64,7 @@ test "an old record reopens as a run with no whole events" {
 test "a record's lines have to make a menu" {
   expect Run.reopen(json.decode_strict<Record>(`{"lines":[]}`)) fails :no_lines
 
-  var record = run_a().record()
+  var record = six_event_run().record()
   record.lines[met].name = "mu"
   expect Run.reopen(record) fails :duplicate_name("mu")
   record.lines[met].name = "tau"
@@ -72,7 +72,7 @@ test "a record's lines have to make a menu" {
 }
 
 test "a line with no blocks is refused as a replay refuses it" {
-  var record = run_a().record()
+  var record = six_event_run().record()
   line = each(mu, jet, met)
   record.lines[line].blocks.clear()
   expect Run.reopen(record) fails :wrong_block_count(line)
@@ -84,7 +84,7 @@ test "a line with no blocks is refused as a replay refuses it" {
 
 // Returns the reason, which has to be the same from both calls.
 fn refusal_of(record: Record) -> Text {
-  _ = Run.replay(run_b().menu, record) catch problem {
+  _ = Run.replay(run_with_empty_block().menu, record) catch problem {
     expect Run.reopen(record) fails reason and reason == problem
     return "{problem}"
   }
@@ -92,9 +92,9 @@ fn refusal_of(record: Record) -> Text {
   panic("it wasn't refused")
 }
 
-// Run B's record, with each line's last block taken off or repeated to make that many.
+// A record of two blocks, with each line's last block taken off or repeated to make that many.
 fn record_with_blocks(counts: [Size]) -> Record {
-  var record = run_b().record()
+  var record = run_with_empty_block().record()
   for number, edit line in record.lines {
     line.blocks.push(line.blocks[1])
     line.blocks.truncate(counts[number])
@@ -116,7 +116,7 @@ test refusal_with_blocks {
 }
 
 test "a tally that no counter could have made doesn't reopen" {
-  var record = run_a().record()
+  var record = six_event_run().record()
   expect record.lines[jet].blocks[0].candidates == 4
   record.lines[jet].blocks[0].candidates = 6
   expect Run.reopen(record) fails :impossible_tally(jet, 0)
@@ -127,7 +127,7 @@ test "a tally that no counter could have made doesn't reopen" {
 }
 
 test "whole events that contradict a line's tally don't reopen" {
-  var record = run_a().record()
+  var record = six_event_run().record()
   edit tally = record.lines[jet].blocks[0]
   var kept = copy tally.kept
   expect kept[0].event == 3
@@ -141,39 +141,34 @@ fn first_bypassed_in(menu: Menu) -> Int {
 }
 
 test "a calibration record doesn't reopen, even if it has flagged nothing yet" {
-  menu = three_lines(bypassed: each(["mu"], ["jet"], ["met"], ["met", "mu", "jet"]))
+  menu = three_lines_allowing_bypass(bypassed: each(["mu"], ["jet"], ["met"], ["met", "mu", "jet"]))
   first = first_bypassed_in(menu)
   expect Run.reopen(run_of_two_blocks(menu).record()) fails :calibration_record(first)
   expect Run.reopen(Run.new(menu).record()) fails :calibration_record(first)
 }
 
-fn calibration_record(bypassed: [Text]) -> Record {
-  var run = Run.new(three_lines(bypassed: bypassed))
-  _ = offer_six(edit run)
-  run.record()
-}
-
 test "a calibration record's refusal says what it is, and what it needs" {
-  expect Run.reopen(calibration_record(each(["jet"], ["met", "jet"]))) fails reason
+  menu = three_lines_allowing_bypass(bypassed: each(["jet"], ["met", "jet"]))
+  expect Run.reopen(six_event_run(menu).record()) fails reason
     and "{reason}"
       == "this is a calibration record, whose first bypassed line is line 1,"
         + " and it needs a replay under a menu that bypasses the same lines"
 }
 
 test "a damaged calibration record is refused for its damage" {
-  var record = calibration_record(["jet"])
+  var record = six_event_run(three_lines_allowing_bypass(bypassed: ["jet"])).record()
   record.lines[jet].blocks[0].candidates = 9
   expect Run.reopen(record) fails :impossible_tally(jet, 0)
 }
 
 test "editing a record's flag for bypass is no way in or out" {
-  var record = run_of_two_blocks(three_lines(bypassed: each([], ["jet"]))).record()
+  var record = run_of_two_blocks(three_lines_allowing_bypass(bypassed: each([], ["jet"]))).record()
   record.lines[jet].is_bypassed = not record.lines[jet].is_bypassed
   expect Run.reopen(record) fails :impossible_tally(jet, 0)
 }
 
 test "a reopened run's menu bans bypass, though the saved run's allowed it" {
-  saved = run_of_two_blocks(three_lines())
+  saved = run_of_two_blocks(three_lines_allowing_bypass())
   reopened = Run.reopen(saved.record())
   expect saved.menu.allows_bypass and reopened.record() == saved.record()
   expect reopened.menu.with_bypass(["jet"]) fails :bypass_banned
@@ -211,7 +206,7 @@ fn damage_record(edit record: Record, damage: Damage) {
 
 // The menu that a caller would type in for a record of the three lines.
 fn menu_for(record: Record) -> Menu {
-  three_lines(
+  three_lines_allowing_bypass(
     record.lines.map(line => if line.blocks.is_empty() { 1 } else { line.blocks[0].prescale }),
     record.lines.filter(line => line.is_bypassed).map(line => line.name),
   )
@@ -246,7 +241,7 @@ fn expect_reopens_as_it_replays(record: Record) {
 }
 
 test "a record with up to three faults is refused for the one that a replay names" {
-  sound = run_of_two_blocks(three_lines(bypassed: each([], ["jet"]))).record()
+  sound = run_of_two_blocks(three_lines_allowing_bypass(bypassed: each([], ["jet"]))).record()
   damages = all_damages()
   for first in damages {
     for second in damages {

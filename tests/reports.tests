@@ -1,7 +1,7 @@
 import prescale { Menu, MenuLine, Prescale, Report, Run }
 import ./sample {
-  jet, met, mu, offer_six, run_b, run_of_two_blocks, run_with_room_for_events, run_with_room_on_mu,
-  three_lines,
+  jet, met, mu, run_of_two_blocks, run_with_empty_block, run_with_room_for_events,
+  run_with_room_on_mu, six_event_run, three_lines_allowing_bypass,
 }
 
 fn menu_counts(report: Report) -> (Int, Int, Int) {
@@ -10,8 +10,7 @@ fn menu_counts(report: Report) -> (Int, Int, Int) {
 
 test "a report gives the menu's total and each line's share, and bypass moves no accept" {
   is_bypassed = each(false, true)
-  var run = Run.new(three_lines(bypassed: if is_bypassed { ["jet"] } else { [] }))
-  _ = offer_six(edit run)
+  run = six_event_run(three_lines_allowing_bypass(bypassed: if is_bypassed { ["jet"] } else { [] }))
 
   report = run.report(0, 0)
   expect menu_counts(report) == (6, 3, if is_bypassed { 1 } else { 0 })
@@ -27,7 +26,7 @@ test "a report gives the menu's total and each line's share, and bypass moves no
 }
 
 test "a range includes both its ends, and may include the open block" {
-  run = run_of_two_blocks(three_lines())
+  run = run_of_two_blocks(three_lines_allowing_bypass())
   expect menu_counts(run.report(0, 0)) == (7, 3, 0)
   expect menu_counts(run.report(1, 1)) == (2, 2, 0)
   expect run.report(1, 1).lines.map(line => line.unique) == [1, 1, 0]
@@ -42,7 +41,7 @@ test "a range includes both its ends, and may include the open block" {
 }
 
 test "a range that runs backward, or has a block that hasn't begun, is refused" {
-  run = run_of_two_blocks(three_lines())
+  run = run_of_two_blocks(three_lines_allowing_bypass())
   expect run.report(1, 0) fails :backward_range(1, 0)
   expect run.report(5, 4) fails :backward_range(5, 4)
   expect run.report(0, 2) fails :unknown_block(2)
@@ -54,7 +53,7 @@ test "a range that runs backward, or has a block that hasn't begun, is refused" 
 }
 
 test "a table of overlaps covers just its range, and refuses a bad one as a pair does" {
-  run = run_b()
+  run = run_with_empty_block()
   expect run.overlap_table(1, 1) == [[0, 0, 0], [0, 0, 0], [0, 0, 0]]
   expect run.overlap_table(1, 0) fails :backward_range(1, 0)
   expect run.overlap_table(5, 4) fails :backward_range(5, 4)
@@ -64,14 +63,14 @@ test "a table of overlaps covers just its range, and refuses a bad one as a pair
 }
 
 test "an overlap needs two real lines" {
-  run = Run.new(three_lines())
+  run = Run.new(three_lines_allowing_bypass())
   line = each(-1, 3)
   expect run.overlap(line, mu, 0, 0) fails :unknown_line(line)
   expect run.overlap(mu, line, 0, 0) fails :unknown_line(line)
 }
 
 test "single offers are in a line's sums, and in no count of whole events" {
-  var run = Run.new(three_lines())
+  var run = Run.new(three_lines_allowing_bypass())
   _ = run.offer(mu, 1)
   _ = run.offer_event(2, [mu])
   _ = run.offer(met, 3)

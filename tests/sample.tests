@@ -1,19 +1,41 @@
-// The menu and the events that the tests of whole events share.
+// The menus, events and runs that the tests share.
 
-import prescale { Decision, Event, Keeper, Menu, MenuLine, Prescale, Run }
+import prescale { Decision, Event, Keeper, Kept, Menu, MenuLine, Prescale, Run }
 
 pub const mu = 0
 pub const jet = 1
 pub const met = 2
 
-pub fn three_lines(prescales: [Prescale] = [2, 3, 1], bypassed: [Text] = []) -> Menu {
-  lines = [
+pub fn two_lines_banning_bypass(mu_prescale: Prescale, jet_prescale: Prescale) -> Menu {
+  Menu.new([
+    MenuLine { name: "mu", prescale: mu_prescale },
+    MenuLine { name: "jet", prescale: jet_prescale },
+  ])
+}
+
+pub fn two_lines_allowing_bypass(bypassed: [Text] = []) -> Menu {
+  Menu.new(two_lines_banning_bypass(3, 2).lines, allows_bypass: true).with_bypass(bypassed)
+}
+
+pub fn three_lines_banning_bypass(prescales: [Prescale] = [2, 3, 1]) -> Menu {
+  Menu.new([
     MenuLine { name: "mu", prescale: prescales[mu] },
     MenuLine { name: "jet", prescale: prescales[jet] },
     MenuLine { name: "met", prescale: prescales[met] },
-  ]
+  ])
+}
 
-  Menu.new(copy lines[..], allows_bypass: true).with_bypass(bypassed)
+pub fn three_lines_allowing_bypass(
+  prescales: [Prescale] = [2, 3, 1],
+  bypassed: [Text] = [],
+) -> Menu {
+  Menu.new(three_lines_banning_bypass(prescales).lines, allows_bypass: true).with_bypass(bypassed)
+}
+
+pub fn numbered(first: u64, last: u64) -> List<u64> {
+  var events = List<u64>()
+  for event in first..=last { events.push(event) }
+  events
 }
 
 // Numbers the events from 1.
@@ -30,19 +52,20 @@ pub fn offer_six(edit run: Run) -> List<Decision> {
   six_events().map(event => run.offer_event(event.number, event.fired))
 }
 
-// The six events, under a production menu.
-pub fn run_a() -> Run {
-  var run = Run.new(Menu.new(three_lines().lines))
+pub fn six_event_run(menu: Menu = three_lines_banning_bypass()) -> Run {
+  var run = Run.new(menu)
   _ = offer_six(edit run)
   run
 }
 
-// The same, with an empty block after them.
-pub fn run_b() -> Run {
-  var run = run_a()
+// The six events are in block 0, and block 1 has just begun.
+pub fn run_with_empty_block() -> Run {
+  var run = six_event_run()
   run.next_block()
   run
 }
+
+pub fn accept(event: u64) -> Kept { Kept { event, is_bypassed: false } }
 
 pub fn accepted_by(line: Int) -> Keeper { Keeper { line, is_bypassed: false } }
 
@@ -50,7 +73,7 @@ pub fn flagged_by(line: Int) -> Keeper { Keeper { line, is_bypassed: true } }
 
 // A run in which mu can count just that many more candidates in this block.
 pub fn run_with_room_on_mu(room: Size) -> Run {
-  menu = three_lines([Int.max_value(), 3, 1])
+  menu = three_lines_allowing_bypass([Int.max_value(), 3, 1])
   var record = Run.new(menu).record()
   record.lines[mu].blocks[0].candidates = Int.max_value() - room
   Run.replay(menu, record)
@@ -58,9 +81,9 @@ pub fn run_with_room_on_mu(room: Size) -> Run {
 
 // A run in which the menu can count just that many more whole events in this block.
 pub fn run_with_room_for_events(room: Size) -> Run {
-  var record = Run.new(three_lines()).record()
+  var record = Run.new(three_lines_allowing_bypass()).record()
   record.event_tallies[0].offered = Int.max_value() - room
-  Run.replay(three_lines(), record)
+  Run.replay(three_lines_allowing_bypass(), record)
 }
 
 // Goes on from the six events into block 1, where jet has a new prescale. Returns the decisions on
@@ -73,8 +96,7 @@ pub fn offer_sevens(edit run: Run) -> List<Decision> {
 }
 
 pub fn run_of_two_blocks(menu: Menu) -> Run {
-  var run = Run.new(menu)
-  _ = offer_six(edit run)
+  var run = six_event_run(menu)
   _ = offer_sevens(edit run)
   run
 }
