@@ -1,3 +1,6 @@
+// Menus, single offers, batches, blocks, bypass and the words of each refusal. The tests of whole
+// events, reports and records are in tests/.
+
 import ./tests/sample {
   accept, jet, mu, numbered, two_lines_allowing_bypass, two_lines_banning_bypass,
 }
@@ -208,146 +211,6 @@ test "a menu's bypass can be replaced, cleared and set again" {
 
 test "a misspelled line isn't left prescaled without a word" {
   expect two_lines_allowing_bypass().with_bypass(["mu", "jets"]) fails :unknown_name("jets")
-}
-
-// Ends in the middle of block 1, with a change of prescale waiting.
-fn run_of_single_offers(menu: Menu) -> Run {
-  var run = Run.new(menu)
-  for line in [mu, jet] { _ = run.offer_batch(line, numbered(1, 5)) }
-  run.schedule([3, 4])
-  run.next_block()
-  for line in [mu, jet] { _ = run.offer_batch(line, numbered(6, 9)) }
-  run.schedule([2, 4])
-  run
-}
-
-test "a record is saved as JSON, and replayed into a run that goes on as the first would" {
-  menu = two_lines_allowing_bypass(bypassed: each([], ["mu"]))
-  var run = run_of_single_offers(menu)
-  var replayed = Run.replay(menu, json.decode_strict<Record>(json.encode(run.record())))
-  expect replayed == run
-  expect replayed.offer_batch(mu, numbered(10, 15)) == run.offer_batch(mu, numbered(10, 15))
-}
-
-test "a record's JSON" {
-  var run = Run.new(Menu.new([MenuLine { name: "muon", prescale: 2 }]))
-  _ = run.offer_batch(0, [7, u64.max_value(), 9])
-  _ = run.offer_event(10, [0])
-  _ = run.offer_event(11, [])
-  expect json.encode(run.record())
-    == `{"version":2,"lines":[{"name":"muon","is_bypassed":false,"blocks":[`
-      + `{"prescale":2,"candidates":4,"kept":[{"event":18446744073709551615,"is_bypassed":false},`
-      + `{"event":10,"is_bypassed":false}]}],"next_prescale":2}],"event_tallies":[`
-      + `{"offered":2,"kept":[{"event":10,"kept_by":[{"line":0,"is_bypassed":false}]}]}]}`
-}
-
-test "JSON with a prescale of 0 or a negative count isn't a record" {
-  saved = json.encode(run_of_single_offers(two_lines_allowing_bypass()).record())
-  damaged = each(
-    saved.replace(`"prescale":4`, `"prescale":0`),
-    saved.replace(`"next_prescale":4`, `"next_prescale":0`),
-    saved.replace(`"candidates":4`, `"candidates":-4`),
-  )
-
-  expect json.try_decode<Record>(damaged) is none
-  expect json.decode_strict<Record>(damaged) fails
-}
-
-test "JSON that has lost a block's count of candidates isn't a record" {
-  var run = new_run(5, 1)
-  _ = run.offer_batch(mu, [1, 2, 3])
-  damaged = json.encode(run.record()).replace(`"candidates":3,`, "")
-  expect json.decode_strict<Record>(damaged) fails json.Error { cause: :missing, .. }
-}
-
-test "no field of a record is ever guessed" (drawn: Record) {
-  // With plain names for the lines, each `":` in the JSON ends the name of a field.
-  var record = copy drawn
-  for edit line in record.lines { line.name = "mu" }
-
-  saved = json.encode(record)
-  for at in 0..saved.size {
-    if not saved[at..].starts_with(`":`) { continue }
-
-    // This reader skips a name that it doesn't know, so to misspell a field is to lose it.
-    damaged = saved[..at] + "x" + saved[at..]
-
-    // An old record lacks both of these, so the fault is in having one without the other.
-    is_new_field = saved[..at].ends_with(`"version`) or saved[..at].ends_with(`"event_tallies`)
-    expected: json.Cause = if is_new_field { :invalid } else { :missing }
-    expect json.decode<Record>(damaged) fails json.Error { cause, .. } and cause == expected
-  }
-}
-
-test "any record reads back as README.md says to read it" (record: Record) {
-  expect json.decode_strict<Record>(json.encode(record)) == record
-}
-
-test "a calibration record can't be replayed under a production menu" {
-  var record = run_of_single_offers(two_lines_allowing_bypass(bypassed: ["jet"])).record()
-  expect Run.replay(two_lines_banning_bypass(3, 2), record) fails :differs_from_menu(jet)
-
-  // Nor can it pass for a production record.
-  record.lines[jet].is_bypassed = false
-  expect Run.replay(two_lines_banning_bypass(3, 2), record) fails :impossible_tally(jet, 0)
-}
-
-test "a record of another menu is refused" {
-  var record = run_of_single_offers(two_lines_banning_bypass(3, 2)).record()
-  expect Run.replay(two_lines_banning_bypass(3, 5), record) fails :differs_from_menu(jet)
-  record.lines[mu].name = "tau"
-  expect Run.replay(two_lines_banning_bypass(3, 2), record) fails :differs_from_menu(mu)
-  expect Run.replay(two_lines_banning_bypass(3, 2), Record.of_lines([])) fails :wrong_line_count(
-    2,
-    0,
-  )
-}
-
-test "a record with a block missing is refused" {
-  var record = run_of_single_offers(two_lines_banning_bypass(3, 2)).record()
-  _ = record.lines[jet].blocks.pop()
-  expect Run.replay(two_lines_banning_bypass(3, 2), record) fails :block_counts_differ(jet, 2, 1)
-  for edit line in record.lines { line.blocks.clear() }
-  expect Run.replay(two_lines_banning_bypass(3, 2), record) fails :wrong_block_count(mu)
-}
-
-type Damage = lost_event | extra_event | flipped_flag | more_candidates
-
-test "a tally that no counter could have made is refused" {
-  menu = two_lines_allowing_bypass(bypassed: ["mu"])
-  var record = run_of_single_offers(menu).record()
-  line = each(mu, jet)
-  block = each(0, 1)
-  edit tally = record.lines[line].blocks[block]
-  var kept = copy tally.kept
-  match each(Damage.all) {
-    :lost_event => _ = kept.pop()
-    :extra_event => kept.push(accept(99))
-    :flipped_flag => kept[0].is_bypassed = not kept[0].is_bypassed
-    :more_candidates => tally.candidates += tally.prescale
-  }
-
-  tally = Tally.new(tally.prescale, tally.candidates, kept)
-  expect Run.replay(menu, record) fails :impossible_tally(line, block)
-}
-
-type Alteration = event_number | vetoed_count | waiting_prescale | last_block
-
-test "a change that leaves a record possible gets past a replay, and a rerun finds it" {
-  menu = two_lines_banning_bypass(3, 2)
-  var record = run_of_single_offers(menu).record()
-  match each(Alteration.all) {
-    :event_number => record.lines[jet].blocks[0] = Tally.new(2, 5, [accept(3), accept(4)])
-    :vetoed_count => record.lines[jet].blocks[1].candidates += 1
-    :waiting_prescale => record.lines[jet].next_prescale += 1
-    :last_block => {
-      for edit line in record.lines { _ = line.blocks.pop() }
-      _ = record.event_tallies.pop()
-    }
-  }
-
-  expect Run.replay(menu, record).record() == record
-  expect run_of_single_offers(menu).record() != record
 }
 
 test "a block whose count is full refuses more, until the next block" {

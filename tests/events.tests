@@ -1,3 +1,5 @@
+// Offering whole events, one by one and in batches.
+
 import prescale { Decision, Run }
 import ./sample {
   accepted_by, counts_in, events_firing, flagged_by, jet, met, mu, offer_sevens, offer_six,

@@ -1,3 +1,5 @@
+// Reports, overlaps and tables of overlaps.
+
 import prescale { Menu, MenuLine, Prescale, Report, Run }
 import ./sample {
   jet, met, mu, run_of_two_blocks, run_with_empty_block, run_with_room_for_events,

@@ -32,6 +32,10 @@ pub fn three_lines_allowing_bypass(
   Menu.new(three_lines_banning_bypass(prescales).lines, allows_bypass: true).with_bypass(bypassed)
 }
 
+pub fn first_bypassed_in(menu: Menu) -> Int {
+  menu.bypassed.map(name => menu.line_number(name)).min() else panic("no line is bypassed")
+}
+
 pub fn numbered(first: u64, last: u64) -> List<u64> {
   var events = List<u64>()
   for event in first..=last { events.push(event) }
@@ -98,6 +102,18 @@ pub fn offer_sevens(edit run: Run) -> List<Decision> {
 pub fn run_of_two_blocks(menu: Menu) -> Run {
   var run = six_event_run(menu)
   _ = offer_sevens(edit run)
+  run
+}
+
+// A run of a two-line menu, with no whole events. It ends in the middle of block 1, with a change
+// of prescale waiting.
+pub fn run_of_single_offers(menu: Menu) -> Run {
+  var run = Run.new(menu)
+  for line in [mu, jet] { _ = run.offer_batch(line, numbered(1, 5)) }
+  run.schedule([3, 4])
+  run.next_block()
+  for line in [mu, jet] { _ = run.offer_batch(line, numbered(6, 9)) }
+  run.schedule([2, 4])
   run
 }
 

@@ -1,9 +1,12 @@
-// Records in the standard binary format, inside a type of the caller's.
+// A record in Stet's binary format, by itself and inside a type of the caller's.
 
 import bytes { Bytes }
 import codec
 import prescale { Menu, MenuLine, Record, Run, SavedEventTally, SavedLine, SavedRecord }
-import ./sample { counts_in, jet, run_with_empty_block, six_event_run, three_lines_allowing_bypass }
+import ./sample {
+  counts_in, jet, run_with_empty_block, six_event_run, three_lines_allowing_bypass,
+  three_lines_banning_bypass,
+}
 
 data Save is Bytes { record: Record }
 
@@ -11,7 +14,8 @@ fn load(hex: Str) -> Record? { (try bytes.try_decode<Save>(try codec.from_hex(he
 
 fn save(record: Record) -> Text { codec.hex(bytes.encode(Save { record })) }
 
-// The package wrote this before there were whole events.
+// Version 1 of the format has no whole events, and so has neither `version` nor `event_tallies`.
+// The tests call a record in that format old, and those two fields new.
 const old_bytes = "81fc0181d8c7a104430edf30d83cceb700436a6574036183631f312838af0305a102430eaf2e0003"
 
 test "an old binary record loads as a run with no whole events" {
@@ -48,7 +52,7 @@ test "a binary calibration record needs its calibration menu" {
   record = load(save(run.record())) else panic("it didn't load")
   expect record == run.record()
   expect Run.replay(run.menu, record) == run
-  expect Run.replay(six_event_run().menu, record) fails :differs_from_menu(jet)
+  expect Run.replay(three_lines_banning_bypass(), record) fails :differs_from_menu(jet)
   expect Run.reopen(record) fails :calibration_record(jet)
 }
 
