@@ -4,8 +4,8 @@ import bytes { Bytes }
 import codec
 import prescale { Menu, MenuLine, Record, Run, SavedEventTally, SavedLine, SavedRecord }
 import ./sample {
-  counts_in, jet, run_with_empty_block, six_event_run, three_lines_allowing_bypass,
-  three_lines_banning_bypass,
+  accept, counts_in, jet, numbered, one_line_run, run_with_empty_block, six_event_run,
+  three_lines_allowing_bypass, three_lines_banning_bypass,
 }
 
 data Save is Bytes { record: Record }
@@ -68,6 +68,19 @@ test "a record's bytes" {
     + "430e0100020006a202fc01430e00000200066000"
   expect load(saved) == run_with_empty_block().record()
   for size in 0..saved.size by 2 { expect load(saved[..size]) is none }
+}
+
+test "a record's bytes, when it's saved by itself, reopen to a run that can go on" {
+  hex =
+    "83d8c7e6e8c7f3a104430edf30d83cceb700436a657405a103631f312838af0202a102430eaf2e0002610261a102"
+      + "38afc1f6a102af2e71a302a102fc01430e000001"
+  saved = bytes.encode(one_line_run().record())
+  expect codec.hex(saved) == hex
+
+  var run = Run.reopen(bytes.try_decode<Record>(saved) else panic("it didn't load"))
+  expect run == one_line_run()
+  run.next_block()
+  expect run.offer_batch(0, numbered(3, 8)) == [accept(7)]
 }
 
 // A record's fields, of which a test can leave some out.

@@ -70,6 +70,13 @@ test "a record needs whole events for each of its blocks, and no more" {
   expect Run.replay(menu, record) fails :wrong_event_tally_count(2, tallies)
 }
 
+test "a record whose lines have all lost a block is refused, until its whole events lose it too" {
+  var record = record_with_blocks([1, 1, 1])
+  expect refusal_of(record) == "the record has whole events for 2 blocks, and not 1"
+  _ = record.event_tallies.pop()
+  expect Run.reopen(record) == six_event_run()
+}
+
 // A line's tallies.
 
 type TallyDamage = lost_event | extra_event | flipped_flag | more_candidates
@@ -179,6 +186,25 @@ test "two lines can't disagree on the order of two whole events" {
 }
 
 // Several faults at once.
+
+test "line 0's tallies are checked before the next line's number of blocks" {
+  var record = run_with_empty_block().record()
+  record.lines[mu].blocks.push(Tally.new(2, 2))
+  expect refusal_of(record) == "line 0 can't have kept what the record says in block 2"
+  record.lines[mu].blocks[2].candidates = 1
+  expect refusal_of(record) == "in the record, line 0 has 3 blocks and line 1 has 2"
+}
+
+test "a line is checked against the menu after its number of blocks, and before the next line" {
+  var jet_short = record_with_blocks([2, 1, 2]), met_short = record_with_blocks([2, 2, 1])
+  jet_short.lines[jet].name = "tau"
+  expect refusal_of(jet_short) == "in the record, line 0 has 2 blocks and line 1 has 1"
+
+  met_short.lines[jet].name = "tau"
+  expect Run.replay(three_lines_banning_bypass(), met_short) fails :differs_from_menu(jet)
+  expect Run.reopen(met_short) fails reason
+    and "{reason}" == "in the record, line 0 has 2 blocks and line 2 has 1"
+}
 
 type LineNumber = Int where 0 <= it < 3
 

@@ -2,7 +2,7 @@
 // record_damage.tests.
 
 import json
-import prescale { Decision, Record, Run }
+import prescale { Decision, Menu, MenuLine, Record, Run }
 import ./sample {
   accepted_by, counts_in, first_bypassed_in, jet, met, mu, run_of_two_blocks, six_event_run,
   three_lines_allowing_bypass,
@@ -61,6 +61,16 @@ test "a record's lines have to make a menu" {
   expect Run.reopen(record) fails :duplicate_name("mu")
   record.lines[met].name = "tau"
   expect Run.reopen(record).menu.line_number("tau") == 2
+}
+
+test "names that differ only in case, or are empty, make a menu that reopens" {
+  names: List<Text> = ["jet", "Jet", ""]
+  menu = Menu.new(names.map(name => MenuLine { name, prescale: 1 }))
+  expect names.map(name => menu.line_number(name)) == [0, 1, 2]
+  expect menu.line_number("JET") fails reason and "{reason}" == "no trigger line is named JET"
+
+  run = Run.new(menu)
+  expect Run.reopen(json.decode_strict<Record>(json.encode(run.record()))) == run
 }
 
 test "a calibration record doesn't reopen, even if it has flagged nothing yet" {

@@ -3,8 +3,8 @@
 import json
 import prescale { Record, Run, Tally }
 import ./sample {
-  accept, jet, mu, numbered, run_of_single_offers, run_of_two_blocks, three_lines_allowing_bypass,
-  two_lines_allowing_bypass, two_lines_banning_bypass,
+  accept, jet, mu, numbered, run_of_single_offers, run_of_two_blocks, six_event_run,
+  three_lines_allowing_bypass, two_lines_allowing_bypass, two_lines_banning_bypass,
 }
 
 test "a record is saved as JSON, and replayed into a run that goes on as the first would" {
@@ -33,6 +33,17 @@ test "a record replays though single offers and whole events share their numbers
   }
 
   expect Run.replay(menu, run.record()) == run
+}
+
+test "menus that bypass the same lines in another order give equal records, but not equal runs" {
+  first = six_event_run(three_lines_allowing_bypass(bypassed: ["mu", "jet"]))
+  second = six_event_run(three_lines_allowing_bypass(bypassed: ["jet", "mu"]))
+  expect first != second and first.record() == second.record()
+  expect Run.replay(second.menu, first.record()) == second
+  for run in [first, second] {
+    report = run.report(0, 0)
+    expect (report.accepted, report.bypassed) == (3, 2)
+  }
 }
 
 test "a record of another menu is refused" {

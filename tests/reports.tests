@@ -71,6 +71,12 @@ test "an overlap needs two real lines" {
   expect run.overlap(mu, line, 0, 0) fails :unknown_line(line)
 }
 
+test "an overlap of two unknown lines is refused for the first" {
+  run = six_event_run()
+  expect run.overlap(5, -1, 0, 0) fails :unknown_line(5)
+  expect run.overlap(-1, 5, 0, 0) fails :unknown_line(-1)
+}
+
 test "single offers are in a line's sums, and in no count of whole events" {
   var run = Run.new(three_lines_allowing_bypass())
   _ = run.offer(mu, 1)
@@ -83,6 +89,19 @@ test "single offers are in a line's sums, and in no count of whole events" {
   expect report.lines.map(line => line.accepted) == [1, 0, 1]
   expect report.lines.map(line => line.unique) == [1, 0, 0]
   expect run.overlap(met, met, 0, 0) == 0
+}
+
+test "a table of overlaps leaves out single offers, in one block or over several" {
+  var run = six_event_run()
+  run.schedule([1, 3, 1])
+  run.next_block()
+  _ = run.offer(jet, 7)
+  _ = run.offer_event(8, [mu, jet, met])
+  _ = run.offer(met, 9)
+
+  expect run.overlap_table(1, 1) == [[1, 1, 1], [1, 1, 1], [1, 1, 1]]
+  expect run.report(1, 1).lines[met].accepted == 2
+  expect run.overlap_table(0, 1) == [[3, 1, 2], [1, 2, 2], [2, 2, 3]]
 }
 
 // Returns what the menu accepts, the two unique counts and the overlap.

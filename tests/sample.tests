@@ -117,6 +117,15 @@ pub fn run_of_single_offers(menu: Menu) -> Run {
   run
 }
 
+// Jet alone, with one single offer, one whole event that it kept, and a new prescale waiting.
+pub fn one_line_run() -> Run {
+  var run = Run.new(Menu.new([MenuLine { name: "jet", prescale: 2 }]))
+  _ = run.offer(0, 1)
+  _ = run.offer_event(2, [0])
+  run.schedule([5])
+  run
+}
+
 // A block's whole events: offered, accepted and bypassed.
 pub fn counts_in(run: Run, block: Int) -> (Int, Int, Int) {
   tally = run.event_tally(block) else panic("no such block")
