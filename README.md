@@ -61,14 +61,19 @@ Two kinds of program need a step when they upgrade:
 A bypassed line keeps every candidate. Its counter runs as usual, and each event that the prescale would have vetoed has `is_bypassed` set.
 
 ```stet
-menu = Menu.new([MenuLine { name: "jet", prescale: 3 }], allows_bypass: true)
-var run = Run.new(menu.with_bypass(["jet"]))
-Console.print("{run.offer_batch(0, [1, 2, 3]).map(each => each.is_bypassed)}")  // [true, true, false]
+import physics/prescale { Menu, MenuLine, Run }
+
+fn main() {
+  menu = Menu.new([MenuLine { name: "jet", prescale: 3 }], allows_bypass: true)
+  var run = Run.new(menu.with_bypass(["jet"]))
+  kept = run.offer_batch(menu.line_number("jet"), [1, 2, 3])
+  Console.print("{kept.map(each => each.is_bypassed)}")  // [true, true, false]
+}
 ```
 
 A menu bans bypass unless it's made with `allows_bypass: true`, and a calibration record replays only under a menu that bypasses the same lines. `with_bypass` is the only way into the mode, and is marked as an opt-out. To ban it from a whole program, so that a call doesn't build, put this in the program's package.stet:
 
-```
+```text
 limits
   nobody may use physics/prescale.Menu.with_bypass
 ```

@@ -2,13 +2,7 @@
 # Builds programs that add this package, to see that a program's limits can ban bypass.
 set -e
 
-package=$PWD
-app=$(mktemp -d)
-trap 'rm -rf "$app"' EXIT
-cd "$app"
-mkdir src
-head -n 1 "$package/package.stet" > package.stet
-stet add "$package" physics/prescale > /dev/null 2>&1
+. test/caller.sh
 cp package.stet unlimited
 
 # Builds a program that gets its run from the expression $1, under the limit $2 if there is one.
@@ -29,7 +23,7 @@ END
 
 # The program builds, and its first candidate gets the verdict $3.
 allowed() {
-  build "$1" "$2" || { cat report; exit 1; }
+  build "$1" "$2" || fail "$1 wasn't built"
   verdict=$(./program)
   [ "$verdict" = "$3" ] || { echo "$1 gave $verdict, and not $3"; exit 1; }
 }
@@ -37,7 +31,7 @@ allowed() {
 # The program doesn't build, because it calls $3.
 banned() {
   if build "$1" "$2"; then echo "$1 was built in spite of: $2"; exit 1; fi
-  grep -q "^src/main.stet:.*over-limits.*$3" report || { cat report; exit 1; }
+  grep -q "^src/main.stet:.*over-limits.*$3" report || fail "$1 wasn't refused for calling $3"
 }
 
 by_name='nobody may use physics/prescale.Menu.with_bypass'

@@ -11,13 +11,7 @@ types=$(
 )
 echo "$types" | grep -qx Record
 
-package=$PWD
-app=$(mktemp -d)
-trap 'rm -rf "$app"' EXIT
-cd "$app"
-mkdir src
-head -n 1 "$package/package.stet" > package.stet
-stet add "$package" physics/prescale > /dev/null 2>&1
+. test/caller.sh
 
 # A store's rows stand for the formats that the package has never heard of.
 {

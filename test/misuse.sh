@@ -2,13 +2,7 @@
 # Checks programs that try to go around the package's calls, to see that none of them compiles.
 set -e
 
-package=$PWD
-app=$(mktemp -d)
-trap 'rm -rf "$app"' EXIT
-cd "$app"
-mkdir src
-head -n 1 "$package/package.stet" > package.stet
-stet add "$package" physics/prescale > /dev/null 2>&1
+. test/caller.sh
 printf '\nlimits\n  nobody may use physics/prescale.Menu.with_bypass\n' >> package.stet
 
 # Checks a program that has the statement $1 on its line 8.
@@ -31,11 +25,11 @@ END
 # The statement $2 is refused, with the error $1.
 refused() {
   if check "$2"; then echo "this compiles: $2"; exit 1; fi
-  grep -q "^src/main.stet:8:[0-9]*: error: $1:" report || { echo "$2"; cat report; exit 1; }
+  grep -q "^src/main.stet:8:[0-9]*: error: $1:" report || fail "this doesn't give $1: $2"
 }
 
 # The program is sound, if its statement is.
-check 'run = Run.replay(menu, json.decode_strict<Record>(""))' || { cat report; exit 1; }
+check 'run = Run.replay(menu, json.decode_strict<Record>(""))' || fail "a sound program is refused"
 
 # A reader makes a value without any call, so it could make one that's bypassed.
 for type in Menu Run Line; do

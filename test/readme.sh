@@ -1,39 +1,31 @@
 #!/bin/sh
-# Runs README.md's four examples as a user would, and sees that they print what their comments say.
+# Runs each of README.md's examples as a user would. The comment after a print is what it has to
+# print.
 set -e
 
-package=$PWD
-app=$(mktemp -d)
-trap 'rm -rf "$app"' EXIT
-cd "$app"
-mkdir src
-head -n 1 "$package/package.stet" > package.stet
-stet add "$package" physics/prescale > /dev/null 2>&1
+. test/caller.sh
 
-# Prints example number $1.
-example() {
-  awk -v wanted="$1" '
-    /^```/ { is_inside = $0 == "```stet" && ++seen == wanted; next }
-    is_inside
-  ' "$package/README.md"
-}
+# Each example goes in a file that's named for its line in README.md. A block that doesn't name its
+# language is refused, since it could be an example that would go untried.
+mkdir examples
+awk '
+  /^ *```/ && is_inside { is_inside = 0; next }
+  /^ *```/ {
+    if ($0 ~ /``` *$/) { print "README.md:" NR ": this block names no language"; exit 1 }
+    is_inside = 1
+    file = $0 ~ /```stet/ ? "examples/" NR : ""
+    next
+  }
+  is_inside && file { print > file }
+' "$package/README.md"
+[ -n "$(ls examples)" ] || { echo "README.md has no examples"; exit 1; }
 
-# Runs the program on standard input. The comment after each print is what it should print.
-run() {
-  cat > src/main.stet
-  stet build --dev -o program > report 2>&1 || { cat report; exit 1; }
-  ./program > printed
-  [ -s printed ] || { echo "an example printed nothing"; exit 1; }
-  sed -n 's|.*Console.print(.*)  // ||p' src/main.stet | diff - printed
-}
-
-example 1 | run
-example 3 | run
-example 4 | run
-
-# The second is only the body of a main.
-{
-  printf 'import physics/prescale { Menu, MenuLine, Run }\n\nfn main() {\n'
-  example 2 | sed 's/^/  /'
-  echo '}'
-} | run
+for line in $(ls examples); do
+  example="the example at README.md:$line"
+  cp "examples/$line" src/main.stet
+  stet build --dev -o program > report 2>&1 || fail "$example doesn't build"
+  ./program > printed 2> report || fail "$example failed"
+  [ -s printed ] || fail "$example printed nothing"
+  sed -n 's|.*Console.print(.*)  // ||p' src/main.stet | diff - printed > report \
+    || fail "$example doesn't print what its comments say"
+done
