@@ -2,15 +2,13 @@
 
 import json
 import prescale { Event, LineReport, Menu, MenuLine, Record, Run }
+import ./checks { Timer, check_answer }
 
 const blocks = 1000
 const events_per_block = 10_000
 
 // This is the limit that the package promises for the run of 1,000 lines and its report.
 const time_limit = 10s
-
-data WrongAnswer { what: Text }
-data TooSlow { what: Text }
 
 fn menu_of(lines: Size) -> Menu {
   Menu.new(List.filled_by(lines, number => MenuLine { name: "line {number}", prescale: 100 }))
@@ -36,7 +34,7 @@ fn offer_block(edit run: Run, is_batched: Bool) {
 }
 
 fn ten_million_events(what: Str, is_batched: Bool) -> Run {
-  start = Clock.monotonic()
+  timer = Timer.start("{what}: 10,000,000 events and their report", time_limit)
   var run = Run.new(menu_of(1000))
   for block in 0..blocks {
     if block > 0 { run.next_block() }
@@ -49,11 +47,8 @@ fn ten_million_events(what: Str, is_batched: Bool) -> Run {
   is_right = (report.offered, report.accepted, report.bypassed) == (10_000_000, 100_000, 0)
     and report.lines == List.filled(1000, each_line)
     and (run.overlap(0, 4, 0, last), run.overlap(0, 5, 0, last)) == (500, 0)
-  if not is_right { fail WrongAnswer { what } }
-
-  taken = Clock.monotonic() - start
-  Console.print("{what}: 10,000,000 events and their report in {taken}")
-  if taken >= time_limit { fail TooSlow { what } }
+  check_answer(what, is_right)
+  timer.finish()
   run
 }
 
@@ -62,27 +57,25 @@ fn ten_million_events(what: Str, is_batched: Bool) -> Run {
 fn wide_menu() {
   what = "a menu of 500,000 lines"
   var run = Run.new(menu_of(500_000))
-  start = Clock.monotonic()
+  timer = Timer.start("{what}: 2,000,000 events", time_limit)
   for event in u64(0)..1_000_000 {
     _ = run.offer_event(event, [499_999, 7])
     _ = run.offer_events([Event { number: event, fired: [250_000] }])
-    if Clock.monotonic() - start > time_limit { fail TooSlow { what } }
+    timer.check()
   }
 
-  Console.print("{what}: 2,000,000 events in {Clock.monotonic() - start}")
-  if run.report(0, 0).accepted != 20_000 { fail WrongAnswer { what } }
+  timer.finish()
+  check_answer(what, run.report(0, 0).accepted == 20_000)
 }
 
 fn main() {
   stepped = ten_million_events("one by one", false)
-  if ten_million_events("batches", true) != stepped {
-    fail WrongAnswer { what: "batches against steps" }
-  }
+  check_answer("batches against steps", ten_million_events("batches", true) == stepped)
 
-  start = Clock.monotonic()
+  timer = Timer.start("that run's record, through JSON and replayed,", time_limit)
   replayed = Run.replay(stepped.menu, json.decode_strict<Record>(json.encode(stepped.record())))
-  Console.print("that run's record, through JSON and replayed, in {Clock.monotonic() - start}")
-  if replayed != stepped { fail WrongAnswer { what: "the replay" } }
+  timer.finish()
+  check_answer("the replay", replayed == stepped)
 
   wide_menu()
 }

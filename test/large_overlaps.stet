@@ -1,46 +1,41 @@
 // Gets every pair's overlap for large runs, checks them, and prints how long each took.
 
 import prescale { Menu, MenuLine, Run }
+import ./checks { Timer, check_answer }
 
 // This is the limit that the package promises for the run of 500 lines and its table.
 const time_limit = 10s
-
-data WrongAnswer { what: Text }
-data TooSlow { what: Text }
 
 fn new_run(lines: Size) -> Run {
   Run.new(Menu.new(List.filled_by(lines, n => MenuLine { name: "line {n}", prescale: 1 })))
 }
 
-// The time since `start` includes making the run.
-fn check_table(what: Str, start: MonotonicTime, run: Run, expected: fn(Int, Int) -> Int) {
+fn check_table(what: Str, run: Run, expected: fn(Int, Int) -> Int) {
   overlaps = run.overlap_table(0, run.block)
   for line in 0..run.lines.size {
     for other in 0..run.lines.size {
-      if overlaps[line][other] != expected(line, other) { fail WrongAnswer { what } }
+      check_answer(what, overlaps[line][other] == expected(line, other))
     }
   }
-
-  taken = Clock.monotonic() - start
-  Console.print("{what} in {taken}")
-  if taken >= time_limit { fail TooSlow { what } }
 }
 
 fn million_events() {
   what = "1,000,000 events on 500 lines"
-  start = Clock.monotonic()
+  timer = Timer.start(what, time_limit)
   var run = new_run(500)
   for event in 0..1_000_000 {
     if event > 0 and event % 1000 == 0 { run.next_block() }
     _ = run.offer_event(u64(event), [event % 250, 250 + event / 250 % 250])
   }
 
-  check_table(what, start, run, (line, other) => {
+  check_table(what, run, (line, other) => {
     if line == other { 4000 } else if (line < 250) != (other < 250) { 16 } else { 0 }
   })
 
+  timer.finish()
+
   in_block_0 = run.overlap_table(0, 0)[0]
-  if (in_block_0[0], in_block_0[253], in_block_0[254]) != (4, 1, 0) { fail WrongAnswer { what } }
+  check_answer(what, (in_block_0[0], in_block_0[253], in_block_0[254]) == (4, 1, 0))
 }
 
 // Each event fires `width` lines in a row, and each line begins as many events as any other.
@@ -56,17 +51,19 @@ const shapes = [
 ]
 
 fn run_of_shape(shape: Shape) {
-  start = Clock.monotonic()
+  timer = Timer.start("{shape}", time_limit)
   var run = new_run(shape.lines)
   for event in 0..shape.lines * shape.rounds {
     if event > 0 and event % shape.events_per_block == 0 { run.next_block() }
     _ = run.offer_event(u64(event), List.filled_by(shape.width, i => (event + i) % shape.lines))
   }
 
-  check_table("{shape}", start, run, (line, other) => {
+  check_table("{shape}", run, (line, other) => {
     apart = min((line - other).abs(), shape.lines - (line - other).abs())
     max(shape.width - apart, 0) * shape.rounds
   })
+
+  timer.finish()
 }
 
 fn main() {

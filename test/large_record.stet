@@ -1,20 +1,12 @@
 // Reopens the record of a large menu, and prints how long that and a replay took.
 
 import prescale { Kept, Menu, MenuLine, Record, Run, Tally }
+import ./checks { Timer, check_answer }
 
 const line_count = 100_000
 
 // This is the limit that the package promises for a menu of that size.
 const time_limit = 10s
-
-data WrongAnswer { what: Text }
-data TooSlow { what: Text }
-
-fn check_time(what: Str, start: MonotonicTime) {
-  taken = Clock.monotonic() - start
-  Console.print("{what} in {taken}")
-  if taken >= time_limit { fail TooSlow { what } }
-}
 
 fn large_run() -> Run {
   lines = List.filled_by(line_count, number => MenuLine { name: "line {number}", prescale: 2 })
@@ -43,17 +35,17 @@ fn main() {
   run = large_run()
   record = run.record()
 
-  var start = Clock.monotonic()
+  var timer = Timer.start("100,000 lines replayed", time_limit)
   replayed = Run.replay(run.menu, record)
-  check_time("100,000 lines replayed", start)
+  timer.finish()
 
-  start = Clock.monotonic()
+  timer = Timer.start("100,000 lines reopened", time_limit)
   reopened = Run.reopen(record)
-  check_time("100,000 lines reopened", start)
-  if reopened != run or reopened != replayed { fail WrongAnswer { what: "the reopened run" } }
+  timer.finish()
+  check_answer("the reopened run", reopened == run and reopened == replayed)
 
   calibration = as_calibration(record)
-  start = Clock.monotonic()
-  if not is_refused_for_bypass(calibration) { fail WrongAnswer { what: "a calibration record" } }
-  check_time("100,000 bypassed lines refused", start)
+  timer = Timer.start("100,000 bypassed lines refused", time_limit)
+  check_answer("a calibration record", is_refused_for_bypass(calibration))
+  timer.finish()
 }

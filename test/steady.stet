@@ -2,6 +2,7 @@
 // million kept events in a block, and many blocks. None may take longer for what the run holds.
 
 import prescale { Event, Menu, MenuLine, Run }
+import ./checks { Timer, WrongAnswer, check_answer }
 
 const held = 1_000_000
 const blocks = 200_000
@@ -35,24 +36,22 @@ fn fill_block(edit run: Run) {
   for event in 0..2 * held { _ = run.offer_event(u64(event), [0]) }
 }
 
-data WrongAnswer { block: Int }
-
-fn read_counts(run: Run, block: Int) {
-  tally = run.lines[0].tally(block) else fail WrongAnswer { block }
+fn read_counts(what: Str, run: Run, block: Int) {
+  tally = run.lines[0].tally(block) else fail WrongAnswer { what }
   accepted = tally.candidates / 2
   bypassed = if run.lines[0].is_bypassed { tally.candidates - accepted } else { 0 }
-  if (tally.accepted(), tally.bypassed()) != (accepted, bypassed) { fail WrongAnswer { block } }
+  check_answer(what, (tally.accepted(), tally.bypassed()) == (accepted, bypassed))
 
-  whole = run.event_tally(block) else fail WrongAnswer { block }
+  whole = run.event_tally(block) else fail WrongAnswer { what }
   whole_bypassed = if run.lines[0].is_bypassed { held } else { 0 }
-  if (whole.offered, whole.accepted(), whole.bypassed()) != (2 * held, held, whole_bypassed) {
-    fail WrongAnswer { block }
-  }
+  counts = (whole.offered, whole.accepted(), whole.bypassed())
+  check_answer(what, counts == (2 * held, held, whole_bypassed))
 }
 
-// Returns whether the repeats ended in time.
-fn keeps_up(call: Call, edit run: Run) -> Bool {
-  start = Clock.monotonic()
+fn repeat_call(call: Call, is_bypassed: Bool) {
+  what = "{call}, on a {if is_bypassed { "bypassed" } else { "plain" }} line,"
+  var run = long_run(if is_bypassed { ["jet"] } else { [] })
+  timer = Timer.start(what, time_limit)
   for _ in 0..repeats {
     // The run changes each time, so that the compiler can't reuse an answer.
     _ = run.offer(0, 1)
@@ -63,26 +62,18 @@ fn keeps_up(call: Call, edit run: Run) -> Bool {
       :whole_events => _ = run.offer_events([Event { number: 2, fired: [0] }])
       :schedule => run.schedule([3])
       :next_block => run.next_block()
-      :open_counts => read_counts(run, run.block)
-      :finished_counts => read_counts(run, 0)
+      :open_counts => read_counts(what, run, run.block)
+      :finished_counts => read_counts(what, run, 0)
     }
 
-    if Clock.monotonic() - start > time_limit { return false }
+    timer.check()
   }
 
-  true
+  timer.finish()
 }
 
-fn main() -> u8 {
-  var code: u8 = 0
+fn main() {
   for call in Call.all {
-    for is_bypassed in [false, true] {
-      var run = long_run(if is_bypassed { ["jet"] } else { [] })
-      if keeps_up(call, edit run) { continue }
-      Console.print("too slow: {call}, on a {if is_bypassed { "bypassed" } else { "plain" }} line")
-      code = 1
-    }
+    for is_bypassed in [false, true] { repeat_call(call, is_bypassed) }
   }
-
-  code
 }
