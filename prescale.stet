@@ -10,7 +10,7 @@ must be proved
 must not panic
 must terminate
 
-part events, menu, record, report
+part events, menu, record, replay, report
 
 import bytes { Bytes }
 import json { Json }
