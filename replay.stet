@@ -19,7 +19,7 @@ pub fn Run.replay(take menu: Menu, record: Record) -> Run fails Problem {
     fail :wrong_line_count(menu.lines.size, record.lines.size)
   }
 
-  lines = record.replay_lines(menu)
+  lines = record.replay_lines_under(menu)
   record.check_events()
   Run { menu, lines, block: record.event_tallies.size - 1, event_tallies: record.event_tallies }
 }
@@ -49,7 +49,7 @@ pub fn Run.reopen(record: Record) -> Run fails Problem {
   }
 
   menu = Menu.new(record.lines.map(line => menu_line_of(line)))
-  lines = record.replay_lines(none)
+  lines = record.replay_lines()
   record.check_events()
 
   // This comes last, so that a damaged record isn't taken for a calibration record.
@@ -65,40 +65,57 @@ fn menu_line_of(line: LineRecord) -> MenuLine {
   MenuLine { name: line.name, prescale: line.blocks.first()?.prescale else line.next_prescale }
 }
 
-// Replays each line in turn. If there's a menu, each has to match it too.
-fn Record.replay_lines(self, menu: read Menu?) -> List<Line> fails Problem {
-  proved require if menu is some(given) { given.lines.size == @lines.size }
-  claim succeeds == every number in 0..@lines.size {
-    if menu is some(given) { @is_line_possible(given, number) } else { @is_line_sound(number) }
-  }
+// Replays each line in turn, and checks it against the menu. That can't be a pass of its own, since
+// a refusal names the first line that has any fault.
+fn Record.replay_lines_under(self, menu: Menu) -> List<Line> fails Problem {
+  proved require menu.lines.size == @lines.size
+  claim succeeds
+    == every number in 0..@lines.size { @is_line_sound(number) and @line_matches(menu, number) }
 
-  claim if fails problem {
-    if menu is some(given) { @has_problem(problem, given) } else { @has_fault(problem) }
-  }
-
-  claim if succeeds {
-    result.size == @lines.size
-      and every number, line in result { line.is_recorded_by(@lines[number]) }
-  }
+  claim if fails problem { @has_problem(problem, menu) }
+  claim if succeeds { @holds_records_of(result) }
 
   var lines = List<Line>()
   for number, recorded in @lines {
-    if recorded.blocks.is_empty() { fail :wrong_block_count(number) }
-
-    // The record can't show which of the two is damaged.
-    if recorded.blocks.size != @lines[0].blocks.size {
-      fail :block_counts_differ(number, @lines[0].blocks.size, recorded.blocks.size)
-    }
-
-    if menu is some(given) and not given.matches(number, recorded) {
-      fail :differs_from_menu(number)
-    }
-
-    line = Line.replay(recorded) catch e { fail :impossible_tally(number, e.block) }
-    lines.push(line)
+    @check_block_count(number)
+    if not menu.matches(number, recorded) { fail :differs_from_menu(number) }
+    lines.push(replay_line(number, recorded))
   }
 
   lines
+}
+
+// Replays each line in turn, with no menu to check it against.
+fn Record.replay_lines(self) -> List<Line> fails Problem {
+  claim succeeds == every number in 0..@lines.size { @is_line_sound(number) }
+  claim if fails problem { @has_fault(problem) }
+  claim if succeeds { @holds_records_of(result) }
+
+  var lines = List<Line>()
+  for number, recorded in @lines {
+    @check_block_count(number)
+    lines.push(replay_line(number, recorded))
+  }
+
+  lines
+}
+
+fn Record.check_block_count(self, number: Size) fails Problem {
+  require number < @lines.size
+
+  blocks = @lines[number].blocks.size
+  if blocks == 0 { fail :wrong_block_count(number) }
+
+  // The record can't show which of the two is damaged.
+  if blocks != @lines[0].blocks.size {
+    fail :block_counts_differ(number, @lines[0].blocks.size, blocks)
+  }
+}
+
+fn replay_line(number: Size, recorded: LineRecord) -> Line fails Problem {
+  require recorded.blocks.size > 0
+
+  Line.replay(recorded) catch e { fail :impossible_tally(number, e.block) }
 }
 
 fn Record.check_events(self) fails Problem {
@@ -138,7 +155,7 @@ fn Record.events_agree_with_lines(self, block: Size) -> Bool {
 
 pub spec fn Record.is_possible_under(self, menu: Menu) -> Bool {
   @lines.size == menu.lines.size
-    and every number in 0..@lines.size { @is_line_possible(menu, number) }
+    and every number in 0..@lines.size { @is_line_sound(number) and @line_matches(menu, number) }
     and @are_event_tallies_possible()
 }
 
@@ -175,14 +192,6 @@ spec fn Record.are_events_possible(self, block: Int) -> Bool {
   }
 }
 
-spec fn Record.is_line_possible(self, menu: Menu, number: Int) -> Bool {
-  require 0 <= number < @lines.size
-
-  line = @lines[number]
-  @is_line_sound(number)
-    and menu.describes(number, line.name, line.blocks[0].prescale, line.is_bypassed)
-}
-
 // All that's asked of a line, apart from matching a menu.
 spec fn Record.is_line_sound(self, number: Int) -> Bool {
   require 0 <= number < @lines.size
@@ -191,6 +200,16 @@ spec fn Record.is_line_sound(self, number: Int) -> Bool {
   line.blocks.size > 0
     and line.blocks.size == @lines[0].blocks.size
     and obey_rules(line.blocks, line.is_bypassed)
+}
+
+spec fn Record.line_matches(self, menu: Menu, number: Int) -> Bool {
+  @lines.get(number) is some(line)
+    and line.blocks.size > 0
+    and menu.describes(number, line.name, line.blocks[0].prescale, line.is_bypassed)
+}
+
+spec fn Record.holds_records_of(self, lines: [Line]) -> Bool {
+  lines.size == @lines.size and every number, line in lines { line.is_recorded_by(@lines[number]) }
 }
 
 // What a replay's refusal says about the record is true.
