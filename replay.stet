@@ -7,7 +7,7 @@ part of prescale
 // be replayed under a production menu.
 pub fn Run.replay(take menu: Menu, record: Record) -> Run fails Problem {
   claim succeeds == record.is_possible_under(menu)
-  claim if fails problem { record.has_problem(problem, menu) }
+  claim if fails problem { record.justifies_refusing_replay(problem, menu) }
   claim if succeeds {
     result.menu == menu
       and result.event_tallies == record.event_tallies
@@ -28,7 +28,7 @@ pub fn Run.replay(take menu: Menu, record: Record) -> Run fails Problem {
 // calibration record is refused, and needs a replay under a menu from `with_bypass`.
 pub fn Run.reopen(record: Record) -> Run fails Problem {
   claim succeeds == (record.is_possible() and not record.has_bypassed_line())
-  claim if fails problem { record.cannot_reopen_for(problem) }
+  claim if fails problem { record.justifies_refusing_reopen(problem) }
   claim if succeeds {
     result.event_tallies == record.event_tallies
       and result.lines.size == record.lines.size
@@ -69,10 +69,11 @@ fn menu_line_of(line: LineRecord) -> MenuLine {
 // a refusal names the first line that has any fault.
 fn Record.replay_lines_under(self, menu: Menu) -> List<Line> fails Problem {
   proved require menu.lines.size == @lines.size
-  claim succeeds
-    == every number in 0..@lines.size { @is_line_sound(number) and @line_matches(menu, number) }
+  claim succeeds == every number in 0..@lines.size {
+    @is_line_consistent(number) and @line_matches_menu(number, menu)
+  }
 
-  claim if fails problem { @has_problem(problem, menu) }
+  claim if fails problem { @justifies_refusing_replay(problem, menu) }
   claim if succeeds { @holds_records_of(result) }
 
   var lines = List<Line>()
@@ -87,8 +88,8 @@ fn Record.replay_lines_under(self, menu: Menu) -> List<Line> fails Problem {
 
 // Replays each line in turn, with no menu to check it against.
 fn Record.replay_lines(self) -> List<Line> fails Problem {
-  claim succeeds == every number in 0..@lines.size { @is_line_sound(number) }
-  claim if fails problem { @has_fault(problem) }
+  claim succeeds == every number in 0..@lines.size { @is_line_consistent(number) }
+  claim if fails problem { @has_inconsistency(problem) }
   claim if succeeds { @holds_records_of(result) }
 
   var lines = List<Line>()
@@ -121,7 +122,7 @@ fn replay_line(number: Size, recorded: LineRecord) -> Line fails Problem {
 fn Record.check_events(self) fails Problem {
   proved require @lines.size > 0, every line in @lines { line.blocks.size == @lines[0].blocks.size }
   claim succeeds == @are_event_tallies_possible()
-  claim if fails problem { @has_fault(problem) }
+  claim if fails problem { @has_inconsistency(problem) }
 
   blocks = @lines[0].blocks.size
   if @event_tallies.size != blocks { fail :wrong_event_tally_count(blocks, @event_tallies.size) }
@@ -153,16 +154,21 @@ fn Record.events_agree_with_lines(self, block: Size) -> Bool {
   true
 }
 
+// The claims above are written in terms of these definitions, which are never compiled.
+
+// A run of this menu could have made the record.
 pub spec fn Record.is_possible_under(self, menu: Menu) -> Bool {
   @lines.size == menu.lines.size
-    and every number in 0..@lines.size { @is_line_sound(number) and @line_matches(menu, number) }
+    and every number in 0..@lines.size {
+      @is_line_consistent(number) and @line_matches_menu(number, menu)
+    }
     and @are_event_tallies_possible()
 }
 
 // A run of some menu could have made the record.
 pub spec fn Record.is_possible(self) -> Bool {
   @makes_a_menu()
-    and (every number in 0..@lines.size { @is_line_sound(number) })
+    and (every number in 0..@lines.size { @is_line_consistent(number) })
     and @are_event_tallies_possible()
 }
 
@@ -193,7 +199,7 @@ spec fn Record.are_events_possible(self, block: Int) -> Bool {
 }
 
 // All that's asked of a line, apart from matching a menu.
-spec fn Record.is_line_sound(self, number: Int) -> Bool {
+spec fn Record.is_line_consistent(self, number: Int) -> Bool {
   require 0 <= number < @lines.size
 
   line = @lines[number]
@@ -202,7 +208,7 @@ spec fn Record.is_line_sound(self, number: Int) -> Bool {
     and obey_rules(line.blocks, line.is_bypassed)
 }
 
-spec fn Record.line_matches(self, menu: Menu, number: Int) -> Bool {
+spec fn Record.line_matches_menu(self, number: Int, menu: Menu) -> Bool {
   @lines.get(number) is some(line)
     and line.blocks.size > 0
     and menu.describes(number, line.name, line.blocks[0].prescale, line.is_bypassed)
@@ -213,20 +219,20 @@ spec fn Record.holds_records_of(self, lines: [Line]) -> Bool {
 }
 
 // What a replay's refusal says about the record is true.
-pub spec fn Record.has_problem(self, problem: Problem, menu: Menu) -> Bool {
+pub spec fn Record.justifies_refusing_replay(self, problem: Problem, menu: Menu) -> Bool {
   match problem {
     :wrong_line_count(in_menu, in_record) =>
       in_menu == menu.lines.size and in_record == @lines.size and in_menu != in_record
     :differs_from_menu(number) => @lines.get(number) is some(line)
       and line.blocks.size > 0
       and not menu.describes(number, line.name, line.blocks[0].prescale, line.is_bypassed)
-    else => @has_fault(problem)
+    else => @has_inconsistency(problem)
   }
 }
 
 // What reopening's refusal says about the record is true. The caller gave no menu, so no reason
 // that speaks of theirs can be.
-pub spec fn Record.cannot_reopen_for(self, problem: Problem) -> Bool {
+pub spec fn Record.justifies_refusing_reopen(self, problem: Problem) -> Bool {
   match problem {
     :no_lines => @lines.size == 0
     :duplicate_name(name) => @lines.count(line => line.name == name) >= 2
@@ -234,12 +240,12 @@ pub spec fn Record.cannot_reopen_for(self, problem: Problem) -> Bool {
       and @lines.get(number) is some(line)
       and line.is_bypassed
       and every earlier in 0..number { not @lines[earlier].is_bypassed }
-    else => @makes_a_menu() and @has_fault(problem)
+    else => @makes_a_menu() and @has_inconsistency(problem)
   }
 }
 
-// The record has this problem whatever the menu.
-spec fn Record.has_fault(self, problem: Problem) -> Bool {
+// The record disagrees with itself in this way, so both calls may give it as their reason.
+spec fn Record.has_inconsistency(self, problem: Problem) -> Bool {
   match problem {
     :wrong_block_count(number) => @lines.get(number) is some(line) and line.blocks.size == 0
     :block_counts_differ(number, line_0_blocks, line_blocks) => @lines.get(number) is some(line)
@@ -258,4 +264,14 @@ spec fn Record.has_fault(self, problem: Problem) -> Bool {
       0 <= block < @event_tallies.size and not @are_events_possible(block)
     else => false
   }
+}
+
+// Earlier names for the two definitions of a true refusal. They're public, so a caller's claims may
+// use them, and wouldn't build if they went.
+pub spec fn Record.has_problem(self, problem: Problem, menu: Menu) -> Bool {
+  @justifies_refusing_replay(problem, menu)
+}
+
+pub spec fn Record.cannot_reopen_for(self, problem: Problem) -> Bool {
+  @justifies_refusing_reopen(problem)
 }
