@@ -23,12 +23,18 @@ pub data SavedLine {
   next_prescale: Prescale,
 }
 
+// `saved` and `loaded` do for a line what `stand_in` and `from_stand_in` do for a tally, but only
+// Record's own two call them. LineRecord can't have a line for StandIn, since callers have saved it
+// as it is, and an old binary List<LineRecord> might no longer load. Before you edit or rename
+// either, read the comment on Record's StandIn.
 internal fn LineRecord.saved(self) -> SavedLine {
   blocks = @blocks.map(tally => tally.stand_in())
   SavedLine { name: @name, is_bypassed: @is_bypassed, blocks, next_prescale: @next_prescale }
 }
 
 internal fn SavedLine.loaded(self) -> LineRecord {
+  // This repeats Tally.from_stand_in. No proof needs that, but calling it would make callers run
+  // `stet accept` again.
   blocks = @blocks.map(tally => Tally.new(tally.prescale, tally.candidates, tally.kept))
   LineRecord { name: @name, is_bypassed: @is_bypassed, blocks, next_prescale: @next_prescale }
 }

@@ -33,6 +33,12 @@ pub data SavedRecord {
   event_tallies: List<SavedEventTally>??,
 }
 
+// Every format calls these two members. A tally has the same two, and a line has `saved` and
+// `loaded` in their place, for the reason that line.stet gives.
+//
+// Stet keeps a copy of this code, and of all that it calls, in the saved/ folder of each program
+// that saves a record. After any edit, even a new name for a helper, such a program can't be
+// released until it runs `stet accept` again. So only change it when the format has to change.
 pub Record is StandIn {
   fn stand_in(self) -> SavedRecord {
     SavedRecord {
@@ -49,6 +55,9 @@ pub Record is StandIn {
     if saved.version is none and saved.event_tallies is none { return Record.of_lines(lines) }
     if saved.version != record_version { return none }
     some(some(tallies)) = saved.event_tallies else return none
+
+    // This repeats EventTally.from_stand_in. No proof needs that, but calling it would make callers
+    // run `stet accept` again.
     Record { lines, event_tallies: tallies.map(tally => EventTally.new(tally.offered, tally.kept)) }
   }
 }
