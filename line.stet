@@ -72,9 +72,11 @@ internal fn Line.new(name: Str, prescale: Prescale, is_bypassed: Bool) -> Line {
 pub fn Line.tally(self, block: Int) -> read Tally? {
   claim result == (@finished + [@current]).get(block)
 
-  if block == @finished.size { @current } else { @finished.get(block) }
+  if 0 <= block <= @finished.size { @begun_tally(block) } else { none }
 }
 
+// A report checks its range once, and then calls this for each block. Through `tally`, which checks
+// each time, it takes about a fifth more instructions.
 internal fn Line.begun_tally(self, block: Int) -> read Tally {
   require 0 <= block <= @finished.size
 
@@ -193,7 +195,7 @@ internal fn Line.replay(record: LineRecord) -> Line fails ImpossibleTally {
 
     if tally.prescale != counter.prescale { counter = Counter.new(tally.prescale) }
     proof counter_is_enough(tally, record.blocks[..block], record.is_bypassed)
-    if not tally.agrees_with(edit counter, record.is_bypassed) { fail ImpossibleTally { block } }
+    if not tally.replay_on(edit counter, record.is_bypassed) { fail ImpossibleTally { block } }
   }
 
   last = record.blocks.size - 1

@@ -61,7 +61,7 @@ pub fn Tally.bypassed(self) -> Int {
 }
 
 // Runs the counter over this block's candidates, and returns whether it keeps what the tally says.
-internal fn Tally.agrees_with(self, edit counter: Counter, is_bypassed: Bool) -> Bool {
+internal fn Tally.replay_on(self, edit counter: Counter, is_bypassed: Bool) -> Bool {
   require counter.prescale == @prescale
   claim result == @fits_counter(old counter.value, is_bypassed)
   claim counter.prescale == @prescale
