@@ -10,7 +10,7 @@ must be proved
 must not panic
 must terminate
 
-part events, menu, record, replay, report
+part events, menu, problem, record, replay, report
 
 import bytes { Bytes }
 import json { Json }
@@ -37,66 +37,6 @@ pub type Verdict = trigger_line.Verdict
 pub type SavedEventTally = event_tally.SavedEventTally
 pub type SavedLine = trigger_line.SavedLine
 pub type SavedTally = tally.SavedTally
-
-// Why a call was refused. A call that's refused changes nothing.
-pub type Problem =
-  | no_lines
-  | duplicate_name(Text)
-  | unknown_name(Text)
-  | unknown_line(Int)
-  | block_is_full(Int)
-  | wrong_prescale_count(lines: Size, prescales: Size)
-  | bypass_banned
-  | wrong_line_count(menu: Size, record: Size)
-  | wrong_block_count(Int)
-  | differs_from_menu(Int)
-  | impossible_tally(line: Int, block: Int)
-  | repeated_line(Int)
-  | too_many_events
-  | wrong_event_tally_count(blocks: Size, tallies: Size)
-  | impossible_events(block: Int)
-  | backward_range(first: Int, last: Int)
-  | unknown_block(Int)
-  | sum_too_large
-  | block_counts_differ(line: Int, line_0_blocks: Size, line_blocks: Size)
-  | calibration_record(first_bypassed: Int)
-
-pub Problem is Shown {
-  fn text(self) -> Text {
-    match self {
-      :no_lines => "a run needs at least one trigger line"
-      :duplicate_name(name) => "two trigger lines are named {name}"
-      :unknown_name(name) => "no trigger line is named {name}"
-      :unknown_line(line) => "there is no trigger line {line}"
-      :block_is_full(line) => "trigger line {line} can't count that many candidates in one block"
-      :wrong_prescale_count(lines, prescales) =>
-        "{prescales.with_noun("prescale", "prescales")} for {lines.with_noun("line", "lines")}"
-      :bypass_banned => "this menu bans bypassing the prescale veto"
-      :wrong_line_count(menu, record) =>
-        "the record has {record.with_noun("line", "lines")}, and the menu has {menu}"
-      :wrong_block_count(line) => "the record of line {line} has the wrong number of blocks"
-      :differs_from_menu(line) =>
-        "the record of line {line} differs from the menu in its name, first prescale or bypass"
-      :impossible_tally(line, block) =>
-        "line {line} can't have kept what the record says in block {block}"
-      :repeated_line(line) => "an event names trigger line {line} twice"
-      :too_many_events => "the menu can't count that many whole events in one block"
-      :wrong_event_tally_count(blocks, tallies) =>
-        "the record has whole events for {tallies.with_noun("block", "blocks")}, and not {blocks}"
-      :impossible_events(block) =>
-        "the menu can't have kept the whole events that the record says in block {block}"
-      :backward_range(first, last) => "blocks {first} to {last} run backward"
-      :unknown_block(block) => "block {block} hasn't begun"
-      :sum_too_large => "a sum over those blocks is too large to count"
-      :block_counts_differ(line, line_0_blocks, line_blocks) =>
-        "in the record, line 0 has {line_0_blocks.with_noun("block", "blocks")}"
-          + " and line {line} has {line_blocks}"
-      :calibration_record(line) =>
-        "this is a calibration record, whose first bypassed line is line {line},"
-          + " and it needs a replay under a menu that bypasses the same lines"
-    }
-  }
-}
 
 // `block` is the number of the current luminosity block, from 0.
 pub type Run {
