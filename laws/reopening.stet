@@ -1,0 +1,106 @@
+// Laws about reopening a run from its record alone.
+
+import json
+import ../decision { in_menu_order, verdict_among }
+import ../prescale { Event, Keeper, Problem, Record, Run }
+import ./calls { Step }
+
+// A reopened run has the very record that it was reopened from.
+pub fn reopening_keeps_the_record(record: Record) -> Record fails Problem {
+  claim if succeeds { result == record }
+
+  Run.reopen(record).record()
+}
+
+// Every run with no bypassed line reopens from its saved record, and stands where it stood.
+pub fn reopen_saved_record(run: Run) -> Run fails Problem | json.Error {
+  claim succeeds == every line in run.lines { not line.is_bypassed }
+  claim if fails {
+    fails Problem.calibration_record(first)
+      and run.lines.find_where(line => line.is_bypassed) == first
+  }
+
+  claim if succeeds {
+    stand_alike(result, run) and result.menu.lines == run.menu.lines
+  }
+
+  // A record doesn't say whether its menu allowed bypass. Nothing else is lost.
+  claim if not run.menu.allows_bypass { succeeds and result == run }
+
+  saved = json.encode(run.record())
+  Run.reopen(json.decode_strict<Record>(saved))
+}
+
+// The runs differ at most in their menus.
+spec fn stand_alike(a: Run, b: Run) -> Bool {
+  a.block == b.block and a.lines == b.lines and a.event_tallies == b.event_tallies
+}
+
+// Whatever the steps, a reopened run keeps the same events as the saved run would have.
+pub fn reopened_run_keeps_the_same_events(run: Run, steps: [Step]) -> Bool fails Problem {
+  claim if succeeds { result }
+
+  var saved = copy run, reopened = Run.reopen(run.record())
+  for step in steps {
+    invariant stand_alike(saved, reopened)
+
+    step_alike(edit saved, edit reopened, step)
+  }
+
+  saved.record() == reopened.record()
+}
+
+fn step_alike(edit a: Run, edit b: Run, step: Step) {
+  proved require stand_alike(a, b)
+  claim stand_alike(a, b)
+
+  match step {
+    :offer(to, event) => {
+      _ = a.offer(to, event) catch _ {}
+      _ = b.offer(to, event) catch _ {}
+    }
+    :whole_event(event) => offer_event_alike(edit a, edit b, event)
+    :schedule(prescales) => {
+      a.schedule(prescales) catch _ {}
+      b.schedule(prescales) catch _ {}
+    }
+    :next_block => {
+      a.next_block()
+      b.next_block()
+    }
+  }
+}
+
+fn offer_event_alike(edit a: Run, edit b: Run, event: Event) {
+  proved require stand_alike(a, b)
+  claim stand_alike(a, b)
+
+  prove every each in event.fired {
+    a.fault_on(each, event.fired, []) == b.fault_on(each, event.fired, [])
+  }
+
+  by_a = a.offer_event(event.number, event.fired) catch _ {
+    _ = b.offer_event(event.number, event.fired) catch _ {}
+    return
+  }
+
+  by_b = b.offer_event(event.number, event.fired) catch _ { return }
+  proof verdicts_fix_keepers(by_a.kept_by, by_b.kept_by, a.lines.size)
+  prove by_a == by_b
+  prove a.event_tallies[a.block] == b.event_tallies[b.block]
+  prove every number in 0..a.lines.size { a.lines[number] == b.lines[number] }
+}
+
+// There's just one way to list the lines' verdicts in the menu's order.
+proof fn verdicts_fix_keepers(a: [Keeper], b: [Keeper], lines: Int) {
+  require in_menu_order(a, lines), in_menu_order(b, lines)
+  require every line in 0..lines { verdict_among(a, line) == verdict_among(b, line) }
+  claim a == b
+  decreases a.size
+
+  prove if a.last() is some(last) { verdict_among(b, last.line) != :vetoed }
+  prove if b.last() is some(last) { verdict_among(a, last.line) != :vetoed }
+
+  last = a.last() else return
+  verdicts_fix_keepers(a[..a.size - 1], b[..b.size - 1], last.line)
+}
