@@ -1,10 +1,10 @@
 // Laws about what bypass lets through, and what it leaves alone.
 
 import ../prescale {
-  Decision, Event, EventTally, Line, Menu, Problem, Run, Tally, overlap_among, overlap_in,
-  unique_among, unique_in,
+  Decision, EventTally, Line, Menu, Problem, Run, Tally, overlap_among, overlap_in, unique_among,
+  unique_in,
 }
-import ./calls { Step }
+import ./calls { Step, take_step }
 
 // Whatever was done to a run whose menu bans bypass, it holds no event that a prescale vetoed.
 pub proof fn production_is_never_bypassed(run: Run, line: Size, block: Int) {
@@ -48,7 +48,7 @@ pub fn bypass_changes_no_accept(
     // The two runs' counters stay in step, so the same lines accept each event in both.
     invariant a.lines.size == menu.lines.size and runs_accept_alike(a, b, line, other)
 
-    take_step(edit a, edit b, step, line, other)
+    step_twins(edit a, edit b, step, line, other)
   }
 
   // There's nothing to compare if a report is refused.
@@ -75,47 +75,18 @@ fn report_alike(a: Run, b: Run, line: Size, other: Size, first: Int, last: Int) 
     and a.overlap(line, other, first, last) == b.overlap(line, other, first, last)
 }
 
-fn take_step(edit a: Run, edit b: Run, step: Step, line: Size, other: Size) {
+fn step_twins(edit a: Run, edit b: Run, step: Step, line: Size, other: Size) {
   proved require runs_accept_alike(a, b, line, other)
   claim a.lines.size == old a.lines.size and runs_accept_alike(a, b, line, other)
 
-  match step {
-    :offer(to, event) => offer_to_both(edit a, edit b, to, event, line, other)
-    :whole_event(event) => offer_event_to_both(edit a, edit b, event, line, other)
-    :schedule(prescales) => {
-      a.schedule(prescales) catch _ {}
-      b.schedule(prescales) catch _ {}
-    }
-    :next_block => {
-      a.next_block()
-      b.next_block()
+  prove if step is :whole_event(event) {
+    every each in event.fired {
+      a.fault_on(each, event.fired, []) == b.fault_on(each, event.fired, [])
     }
   }
-}
 
-fn offer_to_both(edit a: Run, edit b: Run, to: Int, event: u64, line: Size, other: Size) {
-  proved require runs_accept_alike(a, b, line, other)
-  claim a.lines.size == old a.lines.size and runs_accept_alike(a, b, line, other)
-
-  _ = a.offer(to, event) catch _ {}
-  _ = b.offer(to, event) catch _ {}
-}
-
-fn offer_event_to_both(edit a: Run, edit b: Run, event: Event, line: Size, other: Size) {
-  proved require runs_accept_alike(a, b, line, other)
-  claim a.lines.size == old a.lines.size and runs_accept_alike(a, b, line, other)
-
-  prove every each in event.fired {
-    a.fault_on(each, event.fired, []) == b.fault_on(each, event.fired, [])
-  }
-
-  prove a.can_take_event(event.fired, []) == b.can_take_event(event.fired, [])
-  by_a = a.offer_event(event.number, event.fired) catch _ {
-    _ = b.offer_event(event.number, event.fired) catch _ {}
-    return
-  }
-
-  by_b = b.offer_event(event.number, event.fired) catch _ { return }
+  decided = (take_step(edit a, step), take_step(edit b, step))
+  (some(by_a), some(by_b)) = decided else return
   prove every number in 0..a.lines.size {
     (by_a.verdict_on(number) == :accepted) == (by_b.verdict_on(number) == :accepted)
   }

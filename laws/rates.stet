@@ -1,7 +1,8 @@
 // Laws about how many of its candidates a line accepts.
 
 import ../event_tally { share_of }
-import ../prescale { Decision, Event, Line, Menu, Prescale, Problem, Run }
+import ../prescale { Decision, Line, Menu, Prescale, Problem, Run }
+import ./calls { Call }
 
 // The spec's first rule, in its own numbers: k candidates on a fresh line give k / N accepts.
 pub fn accepts_in_first_batch(menu: Menu, line: Size, events: [u64]) -> Int fails Problem {
@@ -13,15 +14,6 @@ pub fn accepts_in_first_batch(menu: Menu, line: Size, events: [u64]) -> Int fail
   _ = run.offer_batch(line, events)
   run.lines[line].current.accepted()
 }
-
-// Anything that a caller can do to a run.
-pub type Call =
-  | offer(Int, u64)
-  | batch(Int, List<u64>)
-  | whole_event(Event)
-  | whole_events(List<Event>)
-  | schedule(List<Prescale>)
-  | next_block
 
 // What a caller knows of one line from its own calls and their answers, without looking in the run.
 data Observed { prescale: Prescale, scheduled: Prescale, candidates: Int = 0, accepts: Int = 0 }
@@ -50,11 +42,26 @@ fn Observed.make_call(edit self, edit run: Run, line: Size, call: Call) {
   claim line < run.lines.size and @describes(run.lines[line])
 
   match call {
-    :offer(to, event) => {
+    :step(:offer(to, event)) => {
       verdict = run.offer(to, event) catch _ { return }
       if to != line { return }
       @candidates += 1
       if verdict == :accepted { @accepts += 1 }
+    }
+    :step(:whole_event(event)) => {
+      decision = run.offer_event(event.number, event.fired) catch _ { return }
+      if event.fired.has(line) { @candidates += 1 }
+      if decision.is_accepted_by(line) { @accepts += 1 }
+    }
+    :step(:schedule(prescales)) => {
+      run.schedule(prescales) catch _ { return }
+      @scheduled = prescales[line]
+    }
+    :step(:next_block) => {
+      run.next_block()
+      if @scheduled != @prescale {
+        self = Observed { prescale: @scheduled, scheduled: @scheduled }
+      }
     }
     :batch(to, events) => {
       kept = run.offer_batch(to, events) catch _ { return }
@@ -62,26 +69,11 @@ fn Observed.make_call(edit self, edit run: Run, line: Size, call: Call) {
       @candidates += events.size
       @accepts += kept.count(each => not each.is_bypassed)
     }
-    :whole_event(event) => {
-      decision = run.offer_event(event.number, event.fired) catch _ { return }
-      if event.fired.has(line) { @candidates += 1 }
-      if decision.is_accepted_by(line) { @accepts += 1 }
-    }
     :whole_events(events) => {
       kept = run.offer_events(events) catch _ { return }
       proof accepts_in_share(kept, line)
       @candidates += events.count(event => event.fired.has(line))
       @accepts += kept.count(decision => decision.is_accepted_by(line))
-    }
-    :schedule(prescales) => {
-      run.schedule(prescales) catch _ { return }
-      @scheduled = prescales[line]
-    }
-    :next_block => {
-      run.next_block()
-      if @scheduled != @prescale {
-        self = Observed { prescale: @scheduled, scheduled: @scheduled }
-      }
     }
   }
 }

@@ -2,8 +2,8 @@
 
 import json
 import ../decision { in_menu_order, verdict_among }
-import ../prescale { Event, Keeper, Problem, Record, Run }
-import ./calls { Step }
+import ../prescale { Keeper, Problem, Record, Run }
+import ./calls { Step, take_step }
 
 // A reopened run has the very record that it was reopened from.
 pub fn reopening_keeps_the_record(record: Record) -> Record fails Problem {
@@ -44,47 +44,24 @@ pub fn reopened_run_keeps_the_same_events(run: Run, steps: [Step]) -> Bool fails
   for step in steps {
     invariant stand_alike(saved, reopened)
 
-    step_alike(edit saved, edit reopened, step)
+    step_saved_and_reopened(edit saved, edit reopened, step)
   }
 
   saved.record() == reopened.record()
 }
 
-fn step_alike(edit a: Run, edit b: Run, step: Step) {
+fn step_saved_and_reopened(edit a: Run, edit b: Run, step: Step) {
   proved require stand_alike(a, b)
   claim stand_alike(a, b)
 
-  match step {
-    :offer(to, event) => {
-      _ = a.offer(to, event) catch _ {}
-      _ = b.offer(to, event) catch _ {}
-    }
-    :whole_event(event) => offer_event_alike(edit a, edit b, event)
-    :schedule(prescales) => {
-      a.schedule(prescales) catch _ {}
-      b.schedule(prescales) catch _ {}
-    }
-    :next_block => {
-      a.next_block()
-      b.next_block()
+  prove if step is :whole_event(event) {
+    every each in event.fired {
+      a.fault_on(each, event.fired, []) == b.fault_on(each, event.fired, [])
     }
   }
-}
 
-fn offer_event_alike(edit a: Run, edit b: Run, event: Event) {
-  proved require stand_alike(a, b)
-  claim stand_alike(a, b)
-
-  prove every each in event.fired {
-    a.fault_on(each, event.fired, []) == b.fault_on(each, event.fired, [])
-  }
-
-  by_a = a.offer_event(event.number, event.fired) catch _ {
-    _ = b.offer_event(event.number, event.fired) catch _ {}
-    return
-  }
-
-  by_b = b.offer_event(event.number, event.fired) catch _ { return }
+  decided = (take_step(edit a, step), take_step(edit b, step))
+  (some(by_a), some(by_b)) = decided else return
   proof verdicts_fix_keepers(by_a.kept_by, by_b.kept_by, a.lines.size)
   prove by_a == by_b
   prove a.event_tallies[a.block] == b.event_tallies[b.block]
