@@ -46,38 +46,42 @@ pub fn bypass_changes_no_accept(
   var a = Run.new(menu), b = Run.new(twin)
   for step in steps {
     // The two runs' counters stay in step, so the same lines accept each event in both.
-    invariant a.lines.size == menu.lines.size and runs_accept_alike(a, b, line, other)
+    invariant a.lines.size == menu.lines.size and runs_have_same_accepts(a, b, line, other)
 
     step_twins(edit a, edit b, step, line, other)
   }
 
   // There's nothing to compare if a report is refused.
-  report_alike(a, b, line, other, first, last) catch _ { true }
+  compare_reports(a, b, line, other, first, last) catch _ { true }
 }
 
-fn report_alike(a: Run, b: Run, line: Size, other: Size, first: Int, last: Int) -> Bool
+fn compare_reports(a: Run, b: Run, line: Size, other: Size, first: Int, last: Int) -> Bool
     fails Problem {
-  proved require line < a.lines.size and runs_accept_alike(a, b, line, other)
+  proved require line < a.lines.size and runs_have_same_accepts(a, b, line, other)
   claim if succeeds { result }
 
   from_a = a.report(first, last)
   from_b = b.report(first, last)
-  proof event_sums_alike(
+  proof event_sums_follow_from_blocks(
     a.event_tallies[first..last + 1],
     b.event_tallies[first..last + 1],
     line,
     other,
   )
-  proof line_sums_alike(a.lines[line].tallies(first, last), b.lines[line].tallies(first, last))
+  proof line_sums_follow_from_blocks(
+    a.lines[line].tallies(first, last),
+    b.lines[line].tallies(first, last),
+  )
   from_a.accepted == from_b.accepted
     and from_a.lines[line].accepted == from_b.lines[line].accepted
     and from_a.lines[line].unique == from_b.lines[line].unique
     and a.overlap(line, other, first, last) == b.overlap(line, other, first, last)
 }
 
+// Takes the step in both runs. Only a whole event needs help to be proved.
 fn step_twins(edit a: Run, edit b: Run, step: Step, line: Size, other: Size) {
-  proved require runs_accept_alike(a, b, line, other)
-  claim a.lines.size == old a.lines.size and runs_accept_alike(a, b, line, other)
+  proved require runs_have_same_accepts(a, b, line, other)
+  claim a.lines.size == old a.lines.size and runs_have_same_accepts(a, b, line, other)
 
   prove if step is :whole_event(event) {
     every each in event.fired {
@@ -91,8 +95,8 @@ fn step_twins(edit a: Run, edit b: Run, step: Step, line: Size, other: Size) {
     (by_a.verdict_on(number) == :accepted) == (by_b.verdict_on(number) == :accepted)
   }
 
-  proof decisions_alike(by_a, by_b, a.lines.size, line, other)
-  proof tallies_stay_alike(
+  proof accepting_lines_are_enough(by_a, by_b, a.lines.size, line, other)
+  proof counting_keeps_tallies_in_step(
     old a.event_tallies[old a.block],
     old b.event_tallies[old b.block],
     a.event_tallies[a.block],
@@ -102,21 +106,25 @@ fn step_twins(edit a: Run, edit b: Run, step: Step, line: Size, other: Size) {
     line,
     other,
   )
-  prove every number in 0..a.lines.size { lines_accept_alike(a.lines[number], b.lines[number]) }
+  prove every number in 0..a.lines.size {
+    lines_have_same_accepts(a.lines[number], b.lines[number])
+  }
 }
 
 // The runs have the same counters and accepted counts, and agree on `line`'s unique count and on
 // its overlap with `other`.
-spec fn runs_accept_alike(a: Run, b: Run, line: Int, other: Int) -> Bool {
+spec fn runs_have_same_accepts(a: Run, b: Run, line: Int, other: Int) -> Bool {
   a.block == b.block
     and a.lines.size == b.lines.size
-    and (every number in 0..a.lines.size { lines_accept_alike(a.lines[number], b.lines[number]) })
+    and (every number in 0..a.lines.size {
+      lines_have_same_accepts(a.lines[number], b.lines[number])
+    })
     and every block in 0..=a.block {
-      tallies_accept_alike(a.event_tallies[block], b.event_tallies[block], line, other)
+      tallies_have_same_accepts(a.event_tallies[block], b.event_tallies[block], line, other)
     }
 }
 
-spec fn lines_accept_alike(a: Line, b: Line) -> Bool {
+spec fn lines_have_same_accepts(a: Line, b: Line) -> Bool {
   a.counter == b.counter
     and a.next_prescale == b.next_prescale
     and a.current.candidates == b.current.candidates
@@ -127,34 +135,35 @@ spec fn lines_accept_alike(a: Line, b: Line) -> Bool {
     }
 }
 
-spec fn tallies_accept_alike(a: EventTally, b: EventTally, line: Int, other: Int) -> Bool {
+spec fn tallies_have_same_accepts(a: EventTally, b: EventTally, line: Int, other: Int) -> Bool {
   a.offered == b.offered
     and a.accepted() == b.accepted()
     and unique_among(a.kept, line) == unique_among(b.kept, line)
     and overlap_among(a.kept, line, other) == overlap_among(b.kept, line, other)
 }
 
-spec fn decisions_accept_alike(a: Decision, b: Decision, line: Int, other: Int) -> Bool {
+spec fn decisions_have_same_accepts(a: Decision, b: Decision, line: Int, other: Int) -> Bool {
   (a.verdict() == :accepted) == (b.verdict() == :accepted)
     and a.is_accepted_only_by(line) == b.is_accepted_only_by(line)
     and (a.verdict_on(line) == :accepted) == (b.verdict_on(line) == :accepted)
     and (a.verdict_on(other) == :accepted) == (b.verdict_on(other) == :accepted)
 }
 
-proof fn decisions_alike(a: Decision, b: Decision, lines: Int, line: Int, other: Int) {
+// Which lines accepted an event is all that its counts depend on, whichever others kept it.
+proof fn accepting_lines_are_enough(a: Decision, b: Decision, lines: Int, line: Int, other: Int) {
   require every keeper in a.kept_by { 0 <= keeper.line < lines }
   require every keeper in b.kept_by { 0 <= keeper.line < lines }
   require every number in 0..lines {
     (a.verdict_on(number) == :accepted) == (b.verdict_on(number) == :accepted)
   }
 
-  claim decisions_accept_alike(a, b, line, other)
+  claim decisions_have_same_accepts(a, b, line, other)
 
   prove every keeper in a.kept_by { keeper.is_bypassed or b.verdict_on(keeper.line) == :accepted }
   prove every keeper in b.kept_by { keeper.is_bypassed or a.verdict_on(keeper.line) == :accepted }
 }
 
-proof fn tallies_stay_alike(
+proof fn counting_keeps_tallies_in_step(
   a: EventTally,
   b: EventTally,
   next_a: EventTally,
@@ -164,20 +173,21 @@ proof fn tallies_stay_alike(
   line: Int,
   other: Int,
 ) {
-  require tallies_accept_alike(a, b, line, other), decisions_accept_alike(by_a, by_b, line, other)
+  require tallies_have_same_accepts(a, b, line, other),
+    decisions_have_same_accepts(by_a, by_b, line, other)
   require next_a.has_counted(a, by_a), next_b.has_counted(b, by_b)
-  claim tallies_accept_alike(next_a, next_b, line, other)
+  claim tallies_have_same_accepts(next_a, next_b, line, other)
 }
 
-proof fn event_sums_alike(a: [EventTally], b: [EventTally], line: Int, other: Int) {
+proof fn event_sums_follow_from_blocks(a: [EventTally], b: [EventTally], line: Int, other: Int) {
   require a.size == b.size,
-    every block in 0..a.size { tallies_accept_alike(a[block], b[block], line, other) }
+    every block in 0..a.size { tallies_have_same_accepts(a[block], b[block], line, other) }
   claim a.sum(tally => tally.accepted()) == b.sum(tally => tally.accepted())
   claim unique_in(a, line) == unique_in(b, line)
     and overlap_in(a, line, other) == overlap_in(b, line, other)
 }
 
-proof fn line_sums_alike(a: [Tally], b: [Tally]) {
+proof fn line_sums_follow_from_blocks(a: [Tally], b: [Tally]) {
   require a.size == b.size, every block in 0..a.size { a[block].accepted() == b[block].accepted() }
   claim a.sum(tally => tally.accepted()) == b.sum(tally => tally.accepted())
 }

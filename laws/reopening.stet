@@ -21,7 +21,7 @@ pub fn reopen_saved_record(run: Run) -> Run fails Problem | json.Error {
   }
 
   claim if succeeds {
-    stand_alike(result, run) and result.menu.lines == run.menu.lines
+    differ_only_in_menu(result, run) and result.menu.lines == run.menu.lines
   }
 
   // A record doesn't say whether its menu allowed bypass. Nothing else is lost.
@@ -32,7 +32,7 @@ pub fn reopen_saved_record(run: Run) -> Run fails Problem | json.Error {
 }
 
 // The runs differ at most in their menus.
-spec fn stand_alike(a: Run, b: Run) -> Bool {
+spec fn differ_only_in_menu(a: Run, b: Run) -> Bool {
   a.block == b.block and a.lines == b.lines and a.event_tallies == b.event_tallies
 }
 
@@ -42,7 +42,7 @@ pub fn reopened_run_keeps_the_same_events(run: Run, steps: [Step]) -> Bool fails
 
   var saved = copy run, reopened = Run.reopen(run.record())
   for step in steps {
-    invariant stand_alike(saved, reopened)
+    invariant differ_only_in_menu(saved, reopened)
 
     step_saved_and_reopened(edit saved, edit reopened, step)
   }
@@ -51,8 +51,8 @@ pub fn reopened_run_keeps_the_same_events(run: Run, steps: [Step]) -> Bool fails
 }
 
 fn step_saved_and_reopened(edit a: Run, edit b: Run, step: Step) {
-  proved require stand_alike(a, b)
-  claim stand_alike(a, b)
+  proved require differ_only_in_menu(a, b)
+  claim differ_only_in_menu(a, b)
 
   prove if step is :whole_event(event) {
     every each in event.fired {
