@@ -5,6 +5,8 @@ import ../prescale { Decision, Line, Menu, Prescale, Problem, Run }
 import ./calls { Call }
 
 // The spec's first rule, in its own numbers: k candidates on a fresh line give k / N accepts.
+// any_calls_keep_the_rate doesn't cover this. It would hold if every batch were refused, and it
+// counts the calls' answers, where this reads the line's tally.
 pub fn accepts_in_first_batch(menu: Menu, line: Size, events: [u64]) -> Int fails Problem {
   claim if line < menu.lines.size {
     succeeds and result == events.size / menu.lines[line].prescale

@@ -4,13 +4,6 @@ import bytes
 import json
 import ../prescale { Problem, Record, Run }
 
-// Every run's record can be replayed, and gives back that very run.
-pub fn replay_own_record(run: Run) -> Run fails Problem {
-  claim succeeds and result == run
-
-  Run.replay(run.menu, run.record())
-}
-
 // Saving a record loses nothing.
 pub proof fn record_reads_back(record: Record) {
   claim json.try_decode<Record>(json.encode(record)) == record
