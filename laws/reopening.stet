@@ -27,7 +27,13 @@ pub fn reopen_saved_record(run: Run) -> Run fails Problem | json.Error {
   // A record doesn't say whether its menu allowed bypass. Nothing else is lost.
   claim if not run.menu.allows_bypass { succeeds and result == run }
 
-  saved = json.encode(run.record())
+  record = run.record()
+
+  // Without this step, the claim about the first bypassed line takes twice as long to prove.
+  prove record.lines.find_where(line => line.is_bypassed)
+    == run.lines.find_where(line => line.is_bypassed)
+
+  saved = json.encode(record)
   Run.reopen(json.decode_strict<Record>(saved))
 }
 
